@@ -1,0 +1,73 @@
+// Reads a point file, which has east, north and up on each line.
+import vectors
+
+pub type Point = vectors.Vec3<F64>
+
+pub table Unit | micrometres: F64 {
+  m            | 1_000_000.0
+  cm           | 10_000.0
+  mm           | 1_000.0
+  ft           | 304_800.0
+}
+
+// The largest coordinate, in micrometres. It's 100,000 km, which covers every map grid. Much beyond
+// it, an F64 can no longer hold a position to the micrometre.
+const max_coordinate = 1e14
+
+pub table Problem | message: Str {
+  not_a_point     | "expected three numbers: east, north and up"
+  out_of_range    | "a coordinate must be a finite number within 100,000 km of the origin"
+}
+
+pub data BadLine { number: Int, problem: Problem }
+
+// The points are in the file's order and in its unit.
+pub type Scan {
+  pub readonly unit: Unit,
+  pub readonly points: List<Point> = [],
+  lines_read: Int = 0,
+  has_header: Bool = false,
+}
+
+pub fn Scan.new(unit: Unit) -> Scan { Scan { unit } }
+
+pub fn Scan.add_line(edit self, line: [u8]) {
+  @lines_read += 1
+  content = line.trim()
+  if content.is_empty() or content.starts_with("#") or content.starts_with("//") { return }
+
+  fields = split_fields(content)
+  if @points.is_empty() and not @has_header and is_header(fields) {
+    @has_header = true
+    return
+  }
+
+  point = parse_point(fields) else fail BadLine { number: @lines_read, problem: :not_a_point }
+  if not point.is_finite() or point.max_abs_component() * @unit.micrometres > max_coordinate {
+    fail BadLine { number: @lines_read, problem: :out_of_range }
+  }
+
+  @points.push(point)
+}
+
+// A line has just one kind of separator, so that "1,5 2,5 3,5", with its decimal commas, is refused
+// and isn't read as 1, 5 and 2.
+fn split_fields(line: [u8]) -> List<[u8]> {
+  if line.has(';') { return line.split(';').list() }
+  if line.has(',') { return line.split(',').list() }
+  line.words().list()
+}
+
+// A header names the columns, or gives the count of points, as in a .pts file.
+fn is_header(fields: [[u8]]) -> Bool {
+  if fields is [count] and count.to_u64() is not none { return true }
+  not fields.any(field => field.words().any(starts_like_a_number))
+}
+
+fn starts_like_a_number(word: [u8]) -> Bool { word.first() is some('0'..='9' | '+' | '-' | '.') }
+
+// Further columns, such as intensity and color, are ignored.
+fn parse_point(fields: [[u8]]) -> Point? {
+  [east, north, up, ..] = fields else return none
+  vectors.vec3(try east.trim().to_float(), try north.trim().to_float(), try up.trim().to_float())
+}

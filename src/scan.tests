@@ -1,0 +1,38 @@
+fn read_text(text: Str, unit: Unit = :m) -> List<Point> {
+  var scan = Scan.new(unit)
+  for line in text.lines() { scan.add_line(line) }
+  scan.points
+}
+
+test "columns are separated by spaces, tabs, commas or semicolons" {
+  line = each("1 -2.5 3e1", " 1\t-2.5  30 ", "1, -2.5, 30", "1;-2.5;30", "1 -2.5 30 255 red")
+  expect read_text(line) == [vectors.vec3(1.0, -2.5, 30.0)]
+}
+
+test "comments, blank lines and one header are skipped" {
+  start = each("# scan\n\n", "//X,Y,Z\n", "x,y,z\n", "1\n", "# scan\neast north up\n")
+  expect read_text("{start}1 2 3") == [vectors.vec3(1.0, 2.0, 3.0)]
+}
+
+test "a line that isn't a point is refused by its number" {
+  line = each("1 2", "1 2 x", "x y z", "7", "1,,2,3", "1,5 2,5 3,5", "1,5;2,5;3,5")
+  expect read_text("# scan\n1 2 3\n{line}") fails BadLine { number: 3, problem: :not_a_point }
+}
+
+test "a damaged first point isn't taken for a header" {
+  line = each("1 2", "x 2 3", "1,5 2,5 3,5", "1,5;2,5;3,5")
+  expect read_text(line) fails BadLine { number: 1, problem: :not_a_point }
+}
+
+test "coordinates reach 100,000 km in any unit" {
+  expect read_text("1e8 -1e8 0").size == 1
+  expect read_text("1e11 -1e11 0", :mm).size == 1
+  expect read_text("0 0 -100000001") fails BadLine { number: 1, problem: :out_of_range }
+  expect read_text("0 0 0\n1 2 {each("nan", "inf", "1e999")}") fails BadLine { number: 2, .. }
+}
+
+test "any bytes give a finite point, nothing or a refusal" (line: List<u8>) {
+  var scan = Scan.new(:m)
+  scan.add_line(line) catch _ {}
+  expect scan.points.all(point => point.is_finite())
+}
