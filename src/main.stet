@@ -2,15 +2,20 @@
 import cli
 import io
 import system
+import ./orientation { Face }
+import ./plane
 import ./scan { Scan }
 
 // Draws depth contours of a rock face from its laser scan.
 data Options {
-  points: cli.File,       // a text file with east, north and up on each line
-  units: scan.Unit = :m,  // the unit of the file's coordinates
+  points: cli.File,              // a text file with east, north and up on each line
+  units: scan.Unit = :m,         // the unit of the file's coordinates
+  facing: orientation.Bearing?,  // roughly the bearing that the face looks out toward
 }
 
-Options is cli.Cli { points as "POINTS", units as "--units" }
+Options is cli.Cli {
+  points as "POINTS", units as "--units", facing as "--facing DEGREES"
+}
 
 // The ways that a run can fail. Each one holds the message for the user.
 type Failure = bad_scan(Text) | cannot_start(Text)
@@ -27,9 +32,29 @@ fn read_scan(path: Path, unit: scan.Unit) -> Scan {
   scanned
 }
 
+fn find_face(scanned: Scan, facing: orientation.Bearing?) -> Face {
+  fitted = plane.fit(scanned.points, scanned.unit) catch e {
+    fail Failure.bad_scan(match e {
+      :too_few_points => "a plane needs at least three points"
+      :on_one_line => "the points are all on one line, so no plane fits them best"
+    })
+  }
+
+  orientation.find_outside(fitted, scanned.points, scanned.unit, facing) catch _ {
+    fail Failure.cannot_start("--facing points along the face, and not out of it")
+  }
+}
+
 fn run(options: Options) {
   scanned = read_scan(options.points.path(), options.units)
-  io.print_error("{scanned.points.size.with_noun("point", "points")}")
+  face = find_face(scanned, options.facing)
+  attitude = face.attitude()
+  io.print_error("plane: {attitude.strike_and_dip()}; it {attitude.outlook()}")
+  if face.evidence is :guess {
+    io.print_error("warning: which side is open air is a guess. If it's wrong, give --facing")
+  }
+
+  io.print_error("{scanned.points.size} points")
 }
 
 fn report_error(exit_code: u8, message: Str) -> u8 {

@@ -12,10 +12,32 @@ fn refusal(exit_code: u8, message: Str) -> CommandResult {
   CommandResult { exit_code, stderr: "relief: {message}\n" }
 }
 
-test "the points are counted" with scenarios {
+test "the summary gives the plane" with scenarios {
   with_scan(pyramid, () => {
-    expect run_command("face.xyz") == CommandResult { stderr: "5 points\n" }
+    expect run_command("face.xyz").stderr
+      == "plane: strike 090.0°, dip 90.0° S; it faces 180.0° (S)\n5 points\n"
   })
+}
+
+test "a guess at the outside is admitted, and --facing settles it" with scenarios {
+  with_scan("0 0 0\n1 0 0\n0 0 1\n", () => {
+    expect run_command("face.xyz").stderr
+      .contains("(S)\nwarning: which side is open air is a guess")
+
+    settled = run_command("face.xyz --facing 20").stderr
+    expect settled.contains("faces 000.0° (N)") and not settled.contains("warning")
+    expect run_command("face.xyz --facing 90")
+      == refusal(2, "--facing points along the face, and not out of it")
+    expect run_command("face.xyz --facing {each("361", "-1", "nan")}").exit_code == 2
+  })
+}
+
+test "points that have no plane are refused" with scenarios {
+  (points, message) = each(
+    ("", "a plane needs at least three points"),
+    ("0 0 0\n1 1 1\n2 2 2\n", "the points are all on one line, so no plane fits them best"),
+  )
+  with_scan(points, () => { expect run_command("face.xyz") == refusal(1, message) })
 }
 
 test "a bad line and a missing file are reported" with scenarios {
