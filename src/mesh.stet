@@ -1,0 +1,100 @@
+// Triangles in the flattened frame. A draft starts as one huge triangle, the scaffold, and changes
+// only by splits and flips, which cut up the same ground in another way. So no two triangles ever
+// overlap, whichever splits and flips the caller chooses.
+import ./grid { Spot, turn }
+
+// The corners run counterclockwise. They're indexes of spots, or -3 to -1 for the scaffold's.
+pub data Triangle { a: Int, b: Int, c: Int }
+
+// Returns the same triangle, renamed so that the given side (0 is ab, 1 is bc, 2 is ca) is ab.
+pub fn Triangle.from_side(self, side: Int) -> Triangle {
+  match side {
+    0 => self
+    1 => Triangle { a: @b, b: @c, c: @a }
+    else => Triangle { a: @c, b: @a, c: @b }
+  }
+}
+
+pub fn Triangle.has_corner(self, corner: Int) -> Bool {
+  corner == @a or corner == @b or corner == @c
+}
+
+pub fn Triangle.is_on_scaffold(self) -> Bool { @a < 0 or @b < 0 or @c < 0 }
+
+// This is thousands of times as far out as any spot that a point file can give.
+const far = 1 << 61
+
+fn position(spots: [Spot], corner: Int) -> Spot {
+  match corner {
+    -3 => Spot { x: -far, y: -far }
+    -2 => Spot { x: far, y: -far }
+    -1 => Spot { x: 0, y: far }
+    else => spots[corner]
+  }
+}
+
+fn turn_of(spots: [Spot], a: Int, b: Int, c: Int) -> i128 {
+  turn(position(spots, a), position(spots, b), position(spots, c))
+}
+
+pub type Draft { pub readonly spots: List<Spot>, pub readonly triangles: List<Triangle> }
+
+pub fn Draft.new(take spots: List<Spot>) -> Draft {
+  Draft { spots, triangles: [Triangle { a: -3, b: -2, c: -1 }] }
+}
+
+pub fn Draft.position(self, corner: Int) -> Spot { position(@spots, corner) }
+
+// Cuts abc into pab, which takes its place, and pbc and pca, which go at the end. If p is on a
+// side, one of them has no area until that side is flipped.
+pub fn Draft.split(edit self, at: Int, p: Int) {
+  require 0 <= at < @triangles.size and 0 <= p < @spots.size
+  require not @triangles[at].has_corner(p)
+  require turn_of(@spots, p, @triangles[at].a, @triangles[at].b) >= 0
+  require turn_of(@spots, p, @triangles[at].b, @triangles[at].c) >= 0
+  require turn_of(@spots, p, @triangles[at].c, @triangles[at].a) >= 0
+
+  Triangle { a, b, c } = @triangles[at]
+  @triangles[at] = Triangle { a: p, b: a, c: b }
+  @triangles.push(Triangle { a: p, b, c })
+  @triangles.push(Triangle { a: p, b: c, c: a })
+}
+
+// Turns abc and its neighbor cbd into abd and adc. `side` is the neighbor's side cb.
+pub fn Draft.flip(edit self, at: Int, neighbor: Int, side: Int) {
+  require 0 <= at < @triangles.size and 0 <= neighbor < @triangles.size
+
+  Triangle { a, b, c } = @triangles[at]
+  other = @triangles[neighbor].from_side(side)
+  d = other.c
+  if other.a != c or other.b != b { panic("flipped triangles share a side") }
+  if turn_of(@spots, a, b, d) <= 0 or turn_of(@spots, a, d, c) <= 0 {
+    panic("flipped triangles make a convex shape")
+  }
+
+  @triangles[at] = Triangle { a, b, c: d }
+  @triangles[neighbor] = Triangle { a, b: d, c }
+}
+
+// Finished triangles, whose corners are all spots. Some spots may be left unused.
+pub type Mesh { pub readonly spots: List<Spot>, pub readonly triangles: List<Triangle> }
+
+// Takes the scaffold away, along with any triangles that `is_wanted` rejects.
+pub fn Draft.finish(take self, is_wanted: fn(Triangle) -> Bool) -> Mesh {
+  triangles = @triangles.filter(triangle => not triangle.is_on_scaffold() and is_wanted(triangle))
+  Mesh { spots: take @spots, triangles }
+}
+
+test "a split and a flip cut up a triangle" {
+  var draft = Draft.new([Spot { x: 0, y: 0 }, Spot { x: 0, y: -9 }, Spot { x: 1, y: -5 }])
+  draft.split(0, 0)
+  draft.split(0, 1)
+  draft.split(4, 2)
+  expect draft.triangles.size == 7
+  expect draft.finish(_ => true).triangles == [Triangle { a: 2, b: 0, c: 1 }]
+  expect draft.finish(_ => false).triangles.is_empty()
+
+  draft.flip(6, 0, 0)
+  expect draft.triangles[6] == Triangle { a: 2, b: 0, c: -3 }
+  expect draft.triangles[0] == Triangle { a: 2, b: -3, c: 1 }
+}
