@@ -1,0 +1,153 @@
+// Builds the Delaunay triangulation, whose triangles are as plump as the spots allow. It adds one
+// spot at a time, and flips sides until no triangle's circle has a spot inside it.
+import splitmix
+import ./grid { Spot, is_in_circle, turn }
+import ./mesh { Draft, Mesh, Triangle }
+
+// A side that has a triangle only on its left.
+pub data Edge { from: Int, to: Int }
+
+// The rim goes around the triangles.
+pub data Surface { mesh: Mesh, rim: List<Edge> }
+
+// Of several spots with the same x and y, only the outermost is used.
+pub fn triangulate(take spots: List<Spot>) -> Surface {
+  order = insertion_order(spots)
+  var builder = Builder { draft: Draft.new(spots), twins: [no_twin, no_twin, no_twin] }
+  var recent = 0
+  for spot in order {
+    recent = builder.locate(spot, recent)
+    builder.insert(spot, recent)
+  }
+
+  rim = builder.rim()
+  Surface { mesh: builder.draft.finish(_ => true), rim }
+}
+
+// The sides of triangle t are numbered 3t, 3t + 1 and 3t + 2. A side's twin is the same line, as a
+// side of the neighboring triangle.
+type Builder { draft: Draft, twins: List<Int>, to_check: List<Int> = [] }
+
+const no_twin = -1
+
+// Walks from the triangle `start` to one that holds the spot. In a Delaunay triangulation, such a
+// walk never goes in a circle.
+fn Builder.locate(self, spot: Int, start: Int) -> Int {
+  p = @draft.spots[spot]
+  var at = start
+  loop {
+    (a, b, c) = @corners(@draft.triangles[at])
+    exit = side_toward(p, a, b, c) else return at
+    twin = @twins[3 * at + exit]
+    if twin == no_twin { panic("every spot is inside the scaffold") }
+    at = twin / 3
+  }
+}
+
+// Returns a side of abc that p lies beyond.
+fn side_toward(p: Spot, a: Spot, b: Spot, c: Spot) -> Int? {
+  if turn(a, b, p) < 0 { return 0 }
+  if turn(b, c, p) < 0 { return 1 }
+  if turn(c, a, p) < 0 { return 2 }
+  none
+}
+
+fn Builder.corners(self, triangle: Triangle) -> (Spot, Spot, Spot) {
+  (@draft.position(triangle.a), @draft.position(triangle.b), @draft.position(triangle.c))
+}
+
+fn Builder.insert(edit self, spot: Int, at: Int) {
+  p = @draft.spots[spot]
+  (a, b, c) = @corners(@draft.triangles[at])
+  if p.is_over(a) or p.is_over(b) or p.is_over(c) { return }
+
+  parts = [at, @draft.triangles.size, @draft.triangles.size + 1]
+  outer = [@twins[3 * at], @twins[3 * at + 1], @twins[3 * at + 2]]
+  @draft.split(at, spot)
+  @twins.grow_by(6, no_twin)
+  for i, part in parts {
+    @join(3 * part + 1, outer[i])
+    @join(3 * part + 2, 3 * parts[(i + 1) % 3])
+    @to_check.push(part)
+  }
+
+  while @to_check.pop() is some(part) { @flip_if_needed(part) }
+}
+
+// The new spot is this triangle's corner a, so only the opposite side can need a flip.
+fn Builder.flip_if_needed(edit self, at: Int) {
+  twin = @twins[3 * at + 1]
+  if twin == no_twin { return }
+
+  (neighbor, side) = (twin / 3, twin % 3)
+  (c, b, d) = @corners(@draft.triangles[neighbor].from_side(side))
+  if not is_in_circle(c, b, d, @draft.position(@draft.triangles[at].a)) { return }
+
+  beyond_bd = @twins[3 * neighbor + (side + 1) % 3]
+  beyond_dc = @twins[3 * neighbor + (side + 2) % 3]
+  beyond_ca = @twins[3 * at + 2]
+  @draft.flip(at, neighbor, side)
+  @join(3 * at + 1, beyond_bd)
+  @join(3 * at + 2, 3 * neighbor)
+  @join(3 * neighbor + 1, beyond_dc)
+  @join(3 * neighbor + 2, beyond_ca)
+  @to_check.push(at)
+  @to_check.push(neighbor)
+}
+
+fn Builder.join(edit self, side: Int, twin: Int) {
+  @twins[side] = twin
+  if twin != no_twin { @twins[twin] = side }
+}
+
+fn Builder.rim(self) -> List<Edge> {
+  is_kept = @draft.triangles.map(triangle => not triangle.is_on_scaffold())
+  var rim = List<Edge>()
+  for side, twin in @twins {
+    if is_kept[side / 3] and not is_kept[twin / 3] {
+      triangle = @draft.triangles[side / 3].from_side(side % 3)
+      rim.push(Edge { from: triangle.a, to: triangle.b })
+    }
+  }
+
+  rim
+}
+
+// Spots go in by rounds, each a random sample that's larger than the last, which keeps flips few
+// even on a scanner's regular grid. A round follows a Hilbert curve, which keeps walks short.
+// Spots with the same x and y have the same rank, so the outermost stays first.
+fn insertion_order(spots: [Spot]) -> List<Int> {
+  var reach = 0
+  for spot in spots { reach = max(reach, max(spot.x.abs(), spot.y.abs())) }
+  cell = 2 * reach / (1 << curve_bits) + 1
+
+  ranks = spots.map(spot => {
+    along = hilbert_index((spot.x + reach) / cell, (spot.y + reach) / cell)
+    along - rounds_early(spot) * (1 << (2 * curve_bits))
+  })
+
+  var order = List.filled_by(spots.size, i => Int(i))
+  order.sort_by_int(i => -spots[i].depth)
+  order.sort_by_int(i => ranks[i])
+  order
+}
+
+const curve_bits = 28
+
+// Each round is about an eighth the size of the next.
+fn rounds_early(spot: Spot) -> Int {
+  Int(splitmix.mix(splitmix.mix(u64.wrap(spot.x)) ^ u64.wrap(spot.y)).trailing_zeros()) / 3
+}
+
+fn hilbert_index(column: Int, row: Int) -> Int {
+  var x = column, y = row, index = 0
+  for bit in reverse 0..curve_bits {
+    (right, up) = ((x >> bit) & 1, (y >> bit) & 1)
+    index = 4 * index + ((3 * right) ^ up)
+    if up == 0 {
+      (x, y) = if right == 1 { (~y, ~x) } else { (y, x) }
+    }
+  }
+
+  index
+}
