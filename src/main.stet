@@ -2,6 +2,10 @@
 import cli
 import io
 import system
+import ./delaunay
+import ./frame { Frame }
+import ./mesh { Mesh }
+import ./obj
 import ./orientation { Face }
 import ./plane
 import ./scan { Scan }
@@ -9,6 +13,7 @@ import ./scan { Scan }
 // Draws depth contours of a rock face from its laser scan.
 data Options {
   points: cli.File,              // a text file with east, north and up on each line
+  mesh: cli.File?,               // also save the triangles as OBJ, in the scan's coordinates
   units: scan.Unit = :m,         // the unit of the file's coordinates
   facing: orientation.Bearing?,  // roughly the bearing that the face looks out toward
 }
@@ -18,7 +23,7 @@ Options is cli.Cli {
 }
 
 // The ways that a run can fail. Each one holds the message for the user.
-type Failure = bad_scan(Text) | cannot_start(Text)
+type Failure = bad_scan(Text) | cannot_start(Text) | write_failed(Text)
 
 fn read_scan(path: Path, unit: scan.Unit) -> Scan {
   var scanned = Scan.new(unit)
@@ -45,16 +50,44 @@ fn find_face(scanned: Scan, facing: orientation.Bearing?) -> Face {
   }
 }
 
-fn run(options: Options) {
-  scanned = read_scan(options.points.path(), options.units)
-  face = find_face(scanned, options.facing)
+fn refuse_overwriting(options: Options) {
+  if options.mesh is some(file) and is_same_file(file.path(), options.points.path()) {
+    fail Failure.cannot_start("--mesh would overwrite the point file")
+  }
+}
+
+fn is_same_file(first: Path, second: Path) -> Bool {
+  io.is_same_file(first, second) catch e { fail Failure.cannot_start("{e}") }
+}
+
+fn save_mesh(path: Path, mesh: Mesh, frame: Frame, scanned: Scan) {
+  vertices = obj.turn_back(frame, mesh.spots, scanned)
+  io.save_or_print(path, add => obj.write(vertices, mesh.triangles, scanned.unit, add)) catch e {
+    fail Failure.write_failed("can't write the mesh: {e}")
+  }
+}
+
+// This goes to standard error, since standard output may hold the map.
+fn print_summary(face: Face, mesh: Mesh) {
   attitude = face.attitude()
   io.print_error("plane: {attitude.strike_and_dip()}; it {attitude.outlook()}")
   if face.evidence is :guess {
     io.print_error("warning: which side is open air is a guess. If it's wrong, give --facing")
   }
 
-  io.print_error("{scanned.points.size} points")
+  triangles = mesh.triangles.size.with_noun("triangle", "triangles")
+  io.print_error("mesh: {triangles} on {mesh.vertex_count()} of the {mesh.spots.size} points")
+}
+
+fn run(options: Options) {
+  refuse_overwriting(options)
+  scanned = read_scan(options.points.path(), options.units)
+  face = find_face(scanned, options.facing)
+  frame = Frame.new(face.plane, scanned.unit)
+  surface = delaunay.triangulate(scanned.points.map(point => frame.flatten(point)))
+
+  if options.mesh is some(file) { save_mesh(file.path(), surface.mesh, frame, scanned) }
+  print_summary(face, surface.mesh)
 }
 
 fn report_error(exit_code: u8, message: Str) -> u8 {
@@ -67,6 +100,7 @@ fn main() -> u8 {
     return match failure {
       :bad_scan(message) => report_error(1, message)
       :cannot_start(message) => report_error(2, message)
+      :write_failed(message) => report_error(3, message)
     }
   }
 

@@ -1,5 +1,5 @@
 // These tests run the real main on a simulated machine.
-import server/scenarios { CommandResult, run_command }
+import server/scenarios { CommandResult, read_file, run_command }
 
 // A 2 m square that faces south, 10 m north of the scanner. Its middle bulges by 250 mm.
 const pyramid = "-1 10 0\n1 10 0\n1 10 2\n-1 10 2\n0 9.75 1\n"
@@ -12,10 +12,10 @@ fn refusal(exit_code: u8, message: Str) -> CommandResult {
   CommandResult { exit_code, stderr: "relief: {message}\n" }
 }
 
-test "the summary gives the plane" with scenarios {
+test "the summary gives the plane and the mesh" with scenarios {
   with_scan(pyramid, () => {
     expect run_command("face.xyz").stderr
-      == "plane: strike 090.0°, dip 90.0° S; it faces 180.0° (S)\n5 points\n"
+      == "plane: strike 090.0°, dip 90.0° S; it faces 180.0° (S)\nmesh: 4 triangles on 5 of the 5 points\n"
   })
 }
 
@@ -45,5 +45,48 @@ test "a bad line and a missing file are reported" with scenarios {
     expect run_command("face.xyz")
       == refusal(1, "line 2: expected three numbers: east, north and up")
     expect run_command("x") == refusal(2, "\"x\": no such file or folder")
+  })
+}
+
+test "the mesh has the scan's points, in their order" with scenarios {
+  with_scan(pyramid, () => {
+    expect run_command("face.xyz --mesh face.obj").exit_code == 0
+    expect read_file("face.obj") == """
+      # Vertex n is the scan's point n, within 0.01 mm. The unit is m.
+      v -1.000000 10.000000 0.000000
+      v 1.000000 10.000000 0.000000
+      v 1.000000 10.000000 2.000000
+      v -1.000000 10.000000 2.000000
+      v 0.000000 9.750000 1.000000
+      f 4 5 3
+      f 2 3 5
+      f 4 1 5
+      f 2 5 1
+
+      """
+  })
+}
+
+test "a point behind another isn't a vertex" with scenarios {
+  with_scan("0 10.1 1\n{pyramid}", () => {
+    expect run_command("face.xyz --mesh face.obj").stderr
+      .contains("4 triangles on 5 of the 6 points")
+    faces = (read_file("face.obj") else "").lines().filter(line => line.starts_with("f "))
+    expect faces.all(face => face.words().has("6") and not face.words().has("1"))
+  })
+}
+
+test "the scan is never overwritten" with scenarios {
+  with_scan(pyramid, () => {
+    expect run_command("face.xyz --mesh ./face.xyz")
+      == refusal(2, "--mesh would overwrite the point file")
+    expect read_file("face.xyz") == pyramid
+  })
+}
+
+test "an output that can't be written is reported" with scenarios {
+  with_scan(pyramid, () => {
+    expect run_command("face.xyz --mesh no/face.obj")
+      == refusal(3, "can't write the mesh: \"no/face.obj\": no such file or folder")
   })
 }

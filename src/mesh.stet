@@ -79,6 +79,15 @@ pub fn Draft.flip(edit self, at: Int, neighbor: Int, side: Int) {
 // Finished triangles, whose corners are all spots. Some spots may be left unused.
 pub type Mesh { pub readonly spots: List<Spot>, pub readonly triangles: List<Triangle> }
 
+pub fn Mesh.vertex_count(self) -> Int {
+  var is_used = List.filled(@spots.size, false)
+  for triangle in @triangles {
+    for corner in [triangle.a, triangle.b, triangle.c] { is_used[corner] = true }
+  }
+
+  is_used.count(used => used)
+}
+
 // Takes the scaffold away, along with any triangles that `is_wanted` rejects.
 pub fn Draft.finish(take self, is_wanted: fn(Triangle) -> Bool) -> Mesh {
   triangles = @triangles.filter(triangle => not triangle.is_on_scaffold() and is_wanted(triangle))

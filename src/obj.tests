@@ -1,0 +1,50 @@
+import random
+import vectors { vec3 }
+import extra/space/shapes
+import ./delaunay
+import ./plane
+
+// The distances are measured on the file's text, as someone who checks it would.
+test "each scanned point lies on its triangles as they're written" (seed: u32, unit: Unit) {
+  var rng = random.new(seed), scanned = Scan.new(unit)
+  offset = each(0.0, 9.9e13 / unit.micrometres)
+  for _ in 0..12 {
+    along = rng.normal() * 20.0
+    scanned.add_line("{offset + along} {along / 3.0 + rng.normal() - offset} {rng.normal() * 20.0}")
+  }
+
+  frame = Frame.new(plane.fit(scanned.points, unit), unit)
+  mesh = delaunay.triangulate(scanned.points.map(point => frame.flatten(point))).mesh
+  var file = List<u8>()
+  write(turn_back(frame, mesh.spots, scanned), mesh.triangles, unit, piece => file.extend(piece))
+
+  var vertices = List<Point>(), faces = 0
+  for line in file.split('\n') {
+    [kind, first, second, third] = line.words().list() else continue
+    if kind == "v".bytes {
+      vertices.push(vec3(number(first), number(second), number(third)))
+      continue
+    }
+
+    faces += 1
+    [a, b, c] = [index(first), index(second), index(third)]
+    for corner in [a, b, c] {
+      point = scanned.points[corner]
+      nearest = shapes.closest_point_on_triangle(point, vertices[a], vertices[b], vertices[c])
+      expect (nearest - point).length() * unit.micrometres <= 10.0
+    }
+  }
+
+  expect vertices.size == 12 and faces >= 10
+}
+
+fn number(word: [u8]) -> F64 { word.to_float() else panic("it's a number") }
+
+fn index(word: [u8]) -> Int { (word.to_int() else panic("it's a whole number")) - 1 }
+
+test "the tolerance is 0.01 mm in any unit" {
+  expect is_within_tolerance(vec3(0.0, 0.000009, 0.0), Point.zero(), :m)
+  expect not is_within_tolerance(vec3(0.0, 0.000008, 0.000008), Point.zero(), :m)
+  expect is_within_tolerance(vec3(0.009, 0.0, 0.0), Point.zero(), :mm)
+  expect not is_within_tolerance(vec3(0.011, 0.0, 0.0), Point.zero(), :mm)
+}
