@@ -4,22 +4,32 @@ import io
 import system
 import ./delaunay
 import ./frame { Frame }
+import ./levels { depth_text }
 import ./mesh { Mesh }
 import ./obj
 import ./orientation { Face }
 import ./plane
 import ./scan { Scan }
+import ./svg { Relief }
+
+type Length = levels.Millimetres where it > 0, "must be more than 0 mm"
 
 // Draws depth contours of a rock face from its laser scan.
 data Options {
   points: cli.File,              // a text file with east, north and up on each line
+  interval: Length,              // the depth between contours, in millimetres
+  out: cli.File?,                // save the SVG map here, and don't print it
   mesh: cli.File?,               // also save the triangles as OBJ, in the scan's coordinates
   units: scan.Unit = :m,         // the unit of the file's coordinates
   facing: orientation.Bearing?,  // roughly the bearing that the face looks out toward
 }
 
 Options is cli.Cli {
-  points as "POINTS", units as "--units", facing as "--facing DEGREES"
+  points as "POINTS",
+  interval as "INTERVAL",
+  out as "-o --out",
+  units as "--units",
+  facing as "--facing DEGREES"
 }
 
 // The ways that a run can fail. Each one holds the message for the user.
@@ -51,13 +61,26 @@ fn find_face(scanned: Scan, facing: orientation.Bearing?) -> Face {
 }
 
 fn refuse_overwriting(options: Options) {
-  if options.mesh is some(file) and is_same_file(file.path(), options.points.path()) {
+  (points, out, mesh) = (options.points.path(), options.out?.path(), options.mesh?.path())
+  if is_same_file(out, points) {
+    fail Failure.cannot_start("--out would overwrite the point file")
+  }
+
+  if is_same_file(mesh, points) {
     fail Failure.cannot_start("--mesh would overwrite the point file")
+  }
+
+  if is_same_file(out, mesh) {
+    fail Failure.cannot_start("--out and --mesh are the same file")
   }
 }
 
-fn is_same_file(first: Path, second: Path) -> Bool {
-  io.is_same_file(first, second) catch e { fail Failure.cannot_start("{e}") }
+// `is_within` covers names that don't exist yet, and `is_same_file` covers hard links.
+fn is_same_file(first: Path?, second: Path?) -> Bool {
+  (some(a), some(b)) = (first, second) else return false
+  (io.is_same_file(a, b) or (io.is_within(a, b) and io.is_within(b, a))) catch e {
+    fail Failure.cannot_start("{e}")
+  }
 }
 
 fn save_mesh(path: Path, mesh: Mesh, frame: Frame, scanned: Scan) {
@@ -68,7 +91,7 @@ fn save_mesh(path: Path, mesh: Mesh, frame: Frame, scanned: Scan) {
 }
 
 // This goes to standard error, since standard output may hold the map.
-fn print_summary(face: Face, mesh: Mesh) {
+fn print_summary(face: Face, mesh: Mesh, relief: Relief) {
   attitude = face.attitude()
   io.print_error("plane: {attitude.strike_and_dip()}; it {attitude.outlook()}")
   if face.evidence is :guess {
@@ -77,6 +100,8 @@ fn print_summary(face: Face, mesh: Mesh) {
 
   triangles = mesh.triangles.size.with_noun("triangle", "triangles")
   io.print_error("mesh: {triangles} on {mesh.vertex_count()} of the {mesh.spots.size} points")
+  depths = "{depth_text(relief.low)} to {depth_text(relief.high)} mm"
+  io.print_error("depth: {depths}, with {relief.levels.size.with_noun("level", "levels")}")
 }
 
 fn run(options: Options) {
@@ -85,9 +110,21 @@ fn run(options: Options) {
   face = find_face(scanned, options.facing)
   frame = Frame.new(face.plane, scanned.unit)
   surface = delaunay.triangulate(scanned.points.map(point => frame.flatten(point)))
+  if surface.mesh.triangles.is_empty() { fail Failure.bad_scan("the points make no triangle") }
 
+  relief = Relief.of(surface, options.interval.units)
   if options.mesh is some(file) { save_mesh(file.path(), surface.mesh, frame, scanned) }
-  print_summary(face, surface.mesh)
+
+  name = options.points.text()
+  title = name.cut_last('/').1 else name
+  io.save_or_print(
+    options.out?.path(),
+    add => svg.write(title, face.attitude(), surface, relief, add),
+  ) catch e {
+    fail Failure.write_failed("can't write the map: {e}")
+  }
+
+  print_summary(face, surface.mesh, relief)
 }
 
 fn report_error(exit_code: u8, message: Str) -> u8 {

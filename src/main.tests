@@ -12,23 +12,24 @@ fn refusal(exit_code: u8, message: Str) -> CommandResult {
   CommandResult { exit_code, stderr: "relief: {message}\n" }
 }
 
-test "the summary gives the plane and the mesh" with scenarios {
+test "the summary gives the plane, the mesh and the depths" with scenarios {
   with_scan(pyramid, () => {
-    expect run_command("face.xyz").stderr
+    expect run_command("face.xyz 100").stderr
       == "plane: strike 090.0°, dip 90.0° S; it faces 180.0° (S)\nmesh: 4 triangles on 5 of the 5 points\n"
+        + "depth: -50 to +200 mm, with 3 levels\n"
   })
 }
 
 test "a guess at the outside is admitted, and --facing settles it" with scenarios {
   with_scan("0 0 0\n1 0 0\n0 0 1\n", () => {
-    expect run_command("face.xyz").stderr
+    expect run_command("face.xyz 100").stderr
       .contains("(S)\nwarning: which side is open air is a guess")
 
-    settled = run_command("face.xyz --facing 20").stderr
+    settled = run_command("face.xyz 100 --facing 20").stderr
     expect settled.contains("faces 000.0° (N)") and not settled.contains("warning")
-    expect run_command("face.xyz --facing 90")
+    expect run_command("face.xyz 100 --facing 90")
       == refusal(2, "--facing points along the face, and not out of it")
-    expect run_command("face.xyz --facing {each("361", "-1", "nan")}").exit_code == 2
+    expect run_command("face.xyz 100 --facing {each("361", "-1", "nan")}").exit_code == 2
   })
 }
 
@@ -37,20 +38,20 @@ test "points that have no plane are refused" with scenarios {
     ("", "a plane needs at least three points"),
     ("0 0 0\n1 1 1\n2 2 2\n", "the points are all on one line, so no plane fits them best"),
   )
-  with_scan(points, () => { expect run_command("face.xyz") == refusal(1, message) })
+  with_scan(points, () => { expect run_command("face.xyz 100") == refusal(1, message) })
 }
 
 test "a bad line and a missing file are reported" with scenarios {
   with_scan("1 2 3\n4 5\n", () => {
-    expect run_command("face.xyz")
+    expect run_command("face.xyz 100")
       == refusal(1, "line 2: expected three numbers: east, north and up")
-    expect run_command("x") == refusal(2, "\"x\": no such file or folder")
+    expect run_command("x 100") == refusal(2, "\"x\": no such file or folder")
   })
 }
 
 test "the mesh has the scan's points, in their order" with scenarios {
   with_scan(pyramid, () => {
-    expect run_command("face.xyz --mesh face.obj").exit_code == 0
+    expect run_command("face.xyz 100 --mesh face.obj").exit_code == 0
     expect read_file("face.obj") == """
       # Vertex n is the scan's point n, within 0.01 mm. The unit is m.
       v -1.000000 10.000000 0.000000
@@ -69,7 +70,7 @@ test "the mesh has the scan's points, in their order" with scenarios {
 
 test "a point behind another isn't a vertex" with scenarios {
   with_scan("0 10.1 1\n{pyramid}", () => {
-    expect run_command("face.xyz --mesh face.obj").stderr
+    expect run_command("face.xyz 100 --mesh face.obj").stderr
       .contains("4 triangles on 5 of the 6 points")
     faces = (read_file("face.obj") else "").lines().filter(line => line.starts_with("f "))
     expect faces.all(face => face.words().has("6") and not face.words().has("1"))
@@ -78,15 +79,52 @@ test "a point behind another isn't a vertex" with scenarios {
 
 test "the scan is never overwritten" with scenarios {
   with_scan(pyramid, () => {
-    expect run_command("face.xyz --mesh ./face.xyz")
+    expect run_command("face.xyz 100 --mesh ./face.xyz")
       == refusal(2, "--mesh would overwrite the point file")
+    expect run_command("face.xyz 100 -o face.xyz")
+      == refusal(2, "--out would overwrite the point file")
     expect read_file("face.xyz") == pyramid
   })
 }
 
 test "an output that can't be written is reported" with scenarios {
   with_scan(pyramid, () => {
-    expect run_command("face.xyz --mesh no/face.obj")
+    expect run_command("face.xyz 100 --mesh no/face.obj")
       == refusal(3, "can't write the mesh: \"no/face.obj\": no such file or folder")
+    expect run_command("face.xyz 100 -o no/face.svg")
+      == refusal(3, "can't write the map: \"no/face.svg\": no such file or folder")
+  })
+}
+
+test "the two outputs can't share a name" with scenarios {
+  with_scan(pyramid, () => {
+    expect run_command("face.xyz 100 -o a --mesh ./a")
+      == refusal(2, "--out and --mesh are the same file")
+    expect read_file("a") is none
+  })
+}
+
+test "the interval is a positive number of millimetres, to three places" with scenarios {
+  with_scan(pyramid, () => {
+    expect run_command("face.xyz 12.5").stderr.contains("with 21 levels")
+    expect run_command("face.xyz {each("", "0", "-5", "0.0001", "ten", "nan")}").exit_code == 2
+  })
+}
+
+// The map is 900 pixels for 2 m. The pyramid's base is at -50 mm and its tip at +200 mm, so the
+// contour at +100 mm is a square of 0.8 m.
+test "the map has the contours, a scale bar, and the strike and dip" with scenarios {
+  with_scan(pyramid, () => {
+    map = run_command("face.xyz 100").stdout
+    expect map.lines()
+        .filter(line => line.contains("class=\"level\""))
+        .map(line => line.trim_prefix(`<g class="level">`))
+      == ["<title>0 mm</title>", "<title>+100 mm</title>", "<title>+200 mm</title>"]
+    expect ["320,390", "680,390", "680,750", "320,750"].all(corner => map.contains(corner))
+    expect map.contains(`<rect width="225" height="8"`) and map.contains(">500 mm<")
+    expect map.contains("strike 090.0°, dip 90.0° S")
+
+    expect run_command("face.xyz 100 -o face.svg").stdout == ""
+    expect read_file("face.svg") == map
   })
 }

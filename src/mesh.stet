@@ -1,7 +1,7 @@
 // Triangles in the flattened frame. A draft starts as one huge triangle, the scaffold, and changes
 // only by splits and flips, which cut up the same ground in another way. So no two triangles ever
 // overlap, whichever splits and flips the caller chooses.
-import ./grid { Spot, turn }
+import ./grid { Micrometres, Spot, turn }
 
 // The corners run counterclockwise. They're indexes of spots, or -3 to -1 for the scaffold's.
 pub data Triangle { a: Int, b: Int, c: Int }
@@ -86,6 +86,20 @@ pub fn Mesh.vertex_count(self) -> Int {
   }
 
   is_used.count(used => used)
+}
+
+// Returns the least and the greatest depth of any vertex.
+pub fn Mesh.depth_range(self) -> (Micrometres, Micrometres) {
+  require @triangles.size > 0
+
+  var low = @spots[@triangles[0].a].depth, high = low
+  for triangle in @triangles {
+    for corner in [triangle.a, triangle.b, triangle.c] {
+      (low, high) = (min(low, @spots[corner].depth), max(high, @spots[corner].depth))
+    }
+  }
+
+  (low, high)
 }
 
 // Takes the scaffold away, along with any triangles that `is_wanted` rejects.

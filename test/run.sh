@@ -19,10 +19,11 @@ expect_text() {
 }
 
 printf '%s\n' '-1 10 0' '1 10 0' '1 10 2' '-1 10 2' '0 9.75 1' > face.xyz
-expect_exit 0 "$PROGRAM" face.xyz
+expect_exit 0 "$PROGRAM" face.xyz 100
+expect_text out '</svg>'
 expect_text err '5 points'
 
-expect_exit 2 "$PROGRAM" missing
+expect_exit 2 "$PROGRAM" missing 100
 expect_text err 'no such file or folder'
 
 expect_exit 0 "$PROGRAM" --help
