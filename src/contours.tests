@@ -1,4 +1,5 @@
 import arrays
+import random
 import ./delaunay
 import ./levels
 
@@ -101,4 +102,11 @@ test "contours run where the rock is at their depth, and all the way" (
 ) {
   surface = delaunay.triangulate(places.map(((x, y, depth)) => Spot { x, y, depth }))
   expect_true_contours(surface, each(1, 3))
+}
+
+test "so do contours on a mesh with holes, islands and triangles that touch at a corner" {
+  var rng = random.new(each(0..20))
+  spots =
+    List.filled_by(70, _ => Spot { x: rng.below(12), y: rng.below(12), depth: rng.between(-4, 4) })
+  expect_true_contours(delaunay.triangulate(spots, each(2, 3)), 1)
 }

@@ -2,16 +2,17 @@
 // spot at a time, and flips sides until no triangle's circle has a spot inside it.
 import splitmix
 import ./grid { Spot, is_in_circle, turn }
-import ./mesh { Draft, Mesh, Triangle }
+import ./mesh { Draft, Mesh, Triangle, is_kept }
 
 // A side that has a triangle only on its left.
 pub data Edge { from: Int, to: Int }
 
-// The rim goes around the triangles.
+// The rim goes around the triangles, and around any holes among them.
 pub data Surface { mesh: Mesh, rim: List<Edge> }
 
-// Of several spots with the same x and y, only the outermost is used.
-pub fn triangulate(take spots: List<Spot>) -> Surface {
+// Of several spots with the same x and y, only the outermost is used. Triangles with a side
+// longer than `max_gap` micrometres are left out, since they span sky or rock that wasn't scanned.
+pub fn triangulate(take spots: List<Spot>, max_gap: Int? = none) -> Surface {
   order = insertion_order(spots)
   var builder = Builder { draft: Draft.new(spots), twins: [no_twin, no_twin, no_twin] }
   var recent = 0
@@ -20,8 +21,8 @@ pub fn triangulate(take spots: List<Spot>) -> Surface {
     builder.insert(spot, recent)
   }
 
-  rim = builder.rim()
-  Surface { mesh: builder.draft.finish(_ => true), rim }
+  rim = builder.rim(max_gap)
+  Surface { mesh: builder.draft.finish(max_gap), rim }
 }
 
 // The sides of triangle t are numbered 3t, 3t + 1 and 3t + 2. A side's twin is the same line, as a
@@ -100,11 +101,11 @@ fn Builder.join(edit self, side: Int, twin: Int) {
   if twin != no_twin { @twins[twin] = side }
 }
 
-fn Builder.rim(self) -> List<Edge> {
-  is_kept = @draft.triangles.map(triangle => not triangle.is_on_scaffold())
+fn Builder.rim(self, max_gap: Int?) -> List<Edge> {
+  kept = @draft.triangles.map(triangle => is_kept(@draft.spots, triangle, max_gap))
   var rim = List<Edge>()
   for side, twin in @twins {
-    if is_kept[side / 3] and not is_kept[twin / 3] {
+    if kept[side / 3] and not kept[twin / 3] {
       triangle = @draft.triangles[side / 3].from_side(side % 3)
       rim.push(Edge { from: triangle.a, to: triangle.b })
     }

@@ -11,6 +11,11 @@ fn sides(triangle: Triangle) -> List<Edge> {
   [Edge { from: a, to: b }, Edge { from: b, to: c }, Edge { from: c, to: a }]
 }
 
+fn unshared_sides(triangles: [Triangle]) -> List<Edge> {
+  all_sides = triangles.flat_map(sides)
+  all_sides.filter(side => not all_sides.has(Edge { from: side.to, to: side.from }))
+}
+
 fn has_side_clear_of(spots: [Spot], triangle: Triangle, other: Triangle) -> Bool {
   sides(triangle).any(side => {
     [other.a, other.b, other.c].all(i => cross(spots[side.from], spots[side.to], spots[i]) <= 0)
@@ -38,9 +43,7 @@ fn expect_delaunay(spots: [Spot], surface: Surface) {
   }
 
   // The rim is the unshared sides, and has no spot outside it, so the triangles leave no gap.
-  all_sides = triangles.flat_map(sides)
-  expect surface.rim
-    == all_sides.filter(side => not all_sides.has(Edge { from: side.to, to: side.from }))
+  expect surface.rim == unshared_sides(triangles)
   expect surface.rim.all(
     edge => spots.all(spot => cross(spots[edge.from], spots[edge.to], spot) >= 0)
   )
@@ -87,4 +90,21 @@ test "the Hilbert curve steps from each cell to a neighbor" {
   for i in 1..64 {
     expect (cells[i].0 - cells[i - 1].0).abs() + (cells[i].1 - cells[i - 1].1).abs() == 1
   }
+}
+
+test "a gap limit leaves out just the long triangles, and the rim follows" (
+  places: List<(Small, Small)>,
+) {
+  spots = places.map(((x, y)) => Spot { x, y })
+  gap = each(2, 3, 5)
+  surface = triangulate(spots, gap)
+  expect surface.mesh.triangles == triangulate(spots).mesh.triangles.filter(triangle => {
+    sides(triangle).all(side => {
+      (spots[side.to].x - spots[side.from].x).pow(2)
+          + (spots[side.to].y - spots[side.from].y).pow(2)
+        <= gap * gap
+    })
+  })
+
+  expect surface.rim == unshared_sides(surface.mesh.triangles)
 }

@@ -2,7 +2,7 @@
 import cli
 import io
 import system
-import ./delaunay
+import ./delaunay { Surface }
 import ./frame { Frame }
 import ./levels { depth_text }
 import ./mesh { Mesh }
@@ -20,6 +20,7 @@ data Options {
   interval: Length,              // the depth between contours, in millimetres
   out: cli.File?,                // save the SVG map here, and don't print it
   mesh: cli.File?,               // also save the triangles as OBJ, in the scan's coordinates
+  max_gap: Length?,              // leave out triangles with a side longer than this
   units: scan.Unit = :m,         // the unit of the file's coordinates
   facing: orientation.Bearing?,  // roughly the bearing that the face looks out toward
 }
@@ -28,6 +29,7 @@ Options is cli.Cli {
   points as "POINTS",
   interval as "INTERVAL",
   out as "-o --out",
+  max_gap as "--max-gap MM",
   units as "--units",
   facing as "--facing DEGREES"
 }
@@ -58,6 +60,16 @@ fn find_face(scanned: Scan, facing: orientation.Bearing?) -> Face {
   orientation.find_outside(fitted, scanned.points, scanned.unit, facing) catch _ {
     fail Failure.cannot_start("--facing points along the face, and not out of it")
   }
+}
+
+fn find_surface(scanned: Scan, frame: Frame, max_gap: Length?) -> Surface {
+  surface = delaunay.triangulate(scanned.points.map(point => frame.flatten(point)), max_gap?.units)
+  if surface.mesh.triangles.is_empty() {
+    limit = if max_gap is none { "" } else { " whose sides are within --max-gap" }
+    fail Failure.bad_scan("the points make no triangle{limit}")
+  }
+
+  surface
 }
 
 fn refuse_overwriting(options: Options) {
@@ -109,8 +121,7 @@ fn run(options: Options) {
   scanned = read_scan(options.points.path(), options.units)
   face = find_face(scanned, options.facing)
   frame = Frame.new(face.plane, scanned.unit)
-  surface = delaunay.triangulate(scanned.points.map(point => frame.flatten(point)))
-  if surface.mesh.triangles.is_empty() { fail Failure.bad_scan("the points make no triangle") }
+  surface = find_surface(scanned, frame, options.max_gap)
 
   relief = Relief.of(surface, options.interval.units)
   if options.mesh is some(file) { save_mesh(file.path(), surface.mesh, frame, scanned) }

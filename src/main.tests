@@ -128,3 +128,13 @@ test "the map has the contours, a scale bar, and the strike and dip" with scenar
     expect read_file("face.svg") == map
   })
 }
+
+test "--max-gap leaves out a stray point, and may leave nothing" with scenarios {
+  with_scan("{pyramid}9 10 1\n", () => {
+    expect run_command("face.xyz 100").stderr.contains("5 triangles on 6 of the 6 points")
+    expect run_command("face.xyz 100 --max-gap 2100").stderr
+      .contains("4 triangles on 5 of the 6 points")
+    expect run_command("face.xyz 100 --max-gap 1900")
+      == refusal(1, "the points make no triangle whose sides are within --max-gap")
+  })
+}

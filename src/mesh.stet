@@ -1,7 +1,7 @@
 // Triangles in the flattened frame. A draft starts as one huge triangle, the scaffold, and changes
 // only by splits and flips, which cut up the same ground in another way. So no two triangles ever
 // overlap, whichever splits and flips the caller chooses.
-import ./grid { Micrometres, Spot, turn }
+import ./grid { Micrometres, Spot, distance_squared, turn }
 
 // The corners run counterclockwise. They're indexes of spots, or -3 to -1 for the scaffold's.
 pub data Triangle { a: Int, b: Int, c: Int }
@@ -102,10 +102,19 @@ pub fn Mesh.depth_range(self) -> (Micrometres, Micrometres) {
   (low, high)
 }
 
-// Takes the scaffold away, along with any triangles that `is_wanted` rejects.
-pub fn Draft.finish(take self, is_wanted: fn(Triangle) -> Bool) -> Mesh {
-  triangles = @triangles.filter(triangle => not triangle.is_on_scaffold() and is_wanted(triangle))
+// Takes the scaffold away, along with any triangles that have a side longer than `max_gap`.
+pub fn Draft.finish(take self, max_gap: Int?) -> Mesh {
+  triangles = @triangles.filter(triangle => is_kept(@spots, triangle, max_gap))
   Mesh { spots: take @spots, triangles }
+}
+
+pub fn is_kept(spots: [Spot], triangle: Triangle, max_gap: Int?) -> Bool {
+  if triangle.is_on_scaffold() { return false }
+
+  gap = max_gap else return true
+  (a, b, c) = (spots[triangle.a], spots[triangle.b], spots[triangle.c])
+  max(distance_squared(a, b), max(distance_squared(b, c), distance_squared(c, a)))
+    <= i128(gap) * gap
 }
 
 test "a split and a flip cut up a triangle" {
@@ -114,8 +123,8 @@ test "a split and a flip cut up a triangle" {
   draft.split(0, 1)
   draft.split(4, 2)
   expect draft.triangles.size == 7
-  expect draft.finish(_ => true).triangles == [Triangle { a: 2, b: 0, c: 1 }]
-  expect draft.finish(_ => false).triangles.is_empty()
+  expect draft.finish(each(none, 9)).triangles == [Triangle { a: 2, b: 0, c: 1 }]
+  expect draft.finish(8).triangles.is_empty()
 
   draft.flip(6, 0, 0)
   expect draft.triangles[6] == Triangle { a: 2, b: 0, c: -3 }
