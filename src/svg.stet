@@ -6,6 +6,7 @@ import ./grid { Micrometres }
 import ./levels { Interval, depth_text, length_text }
 import ./orientation { Attitude }
 import ./sheet { Sheet, margin, pixels, round_number_within }
+import ./tint
 
 // `low` and `high` are the depths of the deepest hollow and the furthest bulge.
 pub data Relief {
@@ -18,6 +19,18 @@ pub data Relief {
 pub fn Relief.of(surface: Surface, interval: Interval) -> Relief {
   (low, high) = surface.mesh.depth_range()
   Relief { low, high, interval, levels: levels.between(low, high, interval) }
+}
+
+// A band runs from `bottom` up to the next level, or as far as the rock does.
+fn Relief.band_top(self, bottom: Micrometres) -> Int {
+  bottom + min(@interval - bottom.floor_mod(@interval), @high - bottom)
+}
+
+// A bulge and a hollow of the same size are equally strong. Relief of less than one interval
+// stays paler, so that a flat wall's noise doesn't look like relief.
+fn Relief.band_color(self, bottom: Micrometres) -> Text {
+  reach = max(max(@high, -@low), @interval)
+  tint.color(F64(bottom + @band_top(bottom)) / 2.0 / F64(reach))
 }
 
 const ink = "#33302b"
@@ -39,11 +52,17 @@ pub fn write<E>(
 
     """)
   add(line_of(heading(title, attitude, relief, sheet)))
-  contours.trace(surface, relief.levels, contour => add(line_of(draw_contour(contour, sheet))))
+  add(line_of("<path d='{sheet.path(rim)}' fill='{relief.band_color(relief.low)}'/>"))
+  contours.trace(
+    surface,
+    relief.levels,
+    contour => add(line_of(draw_contour(contour, relief, sheet))),
+  )
   add(
     line_of("<path id='rim' d='{sheet.path(rim)}' fill='none' stroke='{ink}' stroke-width='1.2'/>")
   )
   add(line_of(scale_bar(sheet)))
+  add(line_of(key(relief, sheet)))
   add("</svg>\n")
 }
 
@@ -61,9 +80,11 @@ fn heading(title: Str, attitude: Attitude, relief: Relief, sheet: Sheet) -> Html
     """
 }
 
-fn draw_contour(contour: Contour, sheet: Sheet) -> Html {
+// Each level tints all the rock above it, and the next one paints over its own part of that.
+fn draw_contour(contour: Contour, relief: Relief, sheet: Sheet) -> Html {
   """
     <g class="level"><title>{depth_text(contour.level)} mm</title>
+    <path d="{sheet.path(contour.outline)}" fill="{relief.band_color(contour.level)}"/>
     <path class="contour" d="{sheet.path(contour.lines)}" fill="none" stroke="{ink}" stroke-width="0.6"/>
     </g>
     """
@@ -84,4 +105,43 @@ fn scale_bar(sheet: Sheet) -> Html {
     <text x="{pixels(width)}" y="32" text-anchor="middle">{caption}</text>
     </g>
     """
+}
+
+const key_width = 420.0
+
+fn key(relief: Relief, sheet: Sheet) -> Html {
+  span = F64(max(relief.high - relief.low, 1))
+  var parts = List<Html>()
+  for bottom in [relief.low] + relief.levels {
+    x = F64(bottom - relief.low) / span * key_width
+    parts.push(
+      "<rect x='{pixels(x)}' width='{pixels(key_width - x)}' height='12' fill='{relief.band_color(bottom)}'/>"
+    )
+  }
+
+  // Captions are at multiples of the interval that leave them room.
+  step = round_number_within(2.5 * span / 7.0 / F64(relief.interval))
+  for level in relief.levels.filter(level => (level / relief.interval) % step == 0) {
+    x = pixels(F64(level - relief.low) / span * key_width)
+    parts.push(
+      "<path d='M{x},0v17' stroke='{ink}'/><text x='{x}' y='32' text-anchor='middle'>{depth_text(level)}</text>"
+    )
+  }
+
+  """
+    <g id="key" transform="translate({pixels(sheet.size.x - margin - key_width)} {pixels(sheet.footer_y())})">
+    <text y="-10">Hollow</text>
+    <text x="{pixels(key_width / 2.0)}" y="-10" text-anchor="middle">mm out from the plane</text>
+    <text x="{pixels(key_width)}" y="-10" text-anchor="end">Bulge</text>
+    {parts}
+    <rect width="{pixels(key_width)}" height="12" fill="none" stroke="{ink}"/>
+    </g>
+    """
+}
+
+test "bands meet at the levels, and are blue in hollows and rust on bulges" {
+  relief = Relief { low: -250, high: 130, interval: 100, levels: [-200, -100, 0, 100] }
+  expect ([relief.low] + relief.levels).map(bottom => relief.band_top(bottom))
+    == [-200, -100, 0, 100, 130]
+  expect relief.band_color(-250) == tint.color(-0.9) and relief.band_color(0) == tint.color(0.2)
 }
