@@ -123,6 +123,7 @@ test "the map has the contours, a scale bar, and the strike and dip" with scenar
     expect ["320,390", "680,390", "680,750", "320,750"].all(corner => map.contains(corner))
     expect map.contains(`<rect width="225" height="8"`) and map.contains(">500 mm<")
     expect map.contains(`id="key"`) and map.contains(">+100</text>")
+    expect map.contains("y='4'>+100</text>") and not map.contains("y='4'>+200</text>")
     expect map.contains("strike 090.0°, dip 90.0° S")
 
     expect run_command("face.xyz 100 -o face.svg").stdout == ""

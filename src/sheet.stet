@@ -44,6 +44,12 @@ pub fn Sheet.place(self, position: Position) -> Position {
   @map_at + vec2(position.x - @top_left.x, @top_left.y - position.y) * @scale
 }
 
+// Whether a label at this page position would be clear of the map's edges.
+pub fn Sheet.is_well_inside(self, at: Position) -> Bool {
+  room = (at - @map_at).min(@map_at + @map_size - at)
+  min(room.x, room.y) >= 16.0
+}
+
 // The top of the scale bar and the key.
 pub fn Sheet.footer_y(self) -> F64 { @size.y - 70.0 }
 

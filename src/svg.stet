@@ -3,6 +3,7 @@ import markup
 import ./contours { Contour }
 import ./delaunay { Surface }
 import ./grid { Micrometres }
+import ./labels { Label }
 import ./levels { Interval, depth_text, length_text }
 import ./orientation { Attitude }
 import ./sheet { Sheet, margin, pixels, round_number_within }
@@ -33,6 +34,13 @@ fn Relief.band_color(self, bottom: Micrometres) -> Text {
   tint.color(F64(bottom + @band_top(bottom)) / 2.0 / F64(reach))
 }
 
+// Index contours are heavier, and are labeled. They're at round multiples of the interval, and
+// there are about seven at most.
+fn Relief.is_index(self, level: Int) -> Bool {
+  step = round_number_within(2.5 * F64(@high - @low) / F64(@interval) / 7.0)
+  (level / @interval) % step == 0
+}
+
 const ink = "#33302b"
 
 // The map goes out a contour at a time, since a fine interval can make it very large.
@@ -52,15 +60,22 @@ pub fn write<E>(
 
     """)
   add(line_of(heading(title, attitude, relief, sheet)))
-  add(line_of("<path d='{sheet.path(rim)}' fill='{relief.band_color(relief.low)}'/>"))
-  contours.trace(
-    surface,
-    relief.levels,
-    contour => add(line_of(draw_contour(contour, relief, sheet))),
-  )
-  add(
-    line_of("<path id='rim' d='{sheet.path(rim)}' fill='none' stroke='{ink}' stroke-width='1.2'/>")
-  )
+
+  rim_path = sheet.path(rim)
+  add(line_of("<path d='{rim_path}' fill='{relief.band_color(relief.low)}'/>"))
+  var placed = List<Label>()
+  contours.trace(surface, relief.levels, contour => {
+    add(line_of(draw_contour(contour, relief, sheet)))
+    if relief.is_index(contour.level) {
+      for line in contour.lines {
+        on_page = line.map(position => sheet.place(position))
+        labels.add_along(edit placed, on_page, contour.level, at => sheet.is_well_inside(at))
+      }
+    }
+  })
+
+  add(line_of("<path id='rim' d='{rim_path}' fill='none' stroke='{ink}' stroke-width='1.2'/>"))
+  add(line_of(draw_labels(placed)))
   add(line_of(scale_bar(sheet)))
   add(line_of(key(relief, sheet)))
   add("</svg>\n")
@@ -82,10 +97,33 @@ fn heading(title: Str, attitude: Attitude, relief: Relief, sheet: Sheet) -> Html
 
 // Each level tints all the rock above it, and the next one paints over its own part of that.
 fn draw_contour(contour: Contour, relief: Relief, sheet: Sheet) -> Html {
+  // Many contours would blacken the map at the usual weight.
+  weight = if relief.is_index(contour.level) {
+    1.1
+  } else if relief.levels.size <= 60 {
+    0.45
+  } else {
+    0.15
+  }
+
   """
     <g class="level"><title>{depth_text(contour.level)} mm</title>
     <path d="{sheet.path(contour.outline)}" fill="{relief.band_color(contour.level)}"/>
-    <path class="contour" d="{sheet.path(contour.lines)}" fill="none" stroke="{ink}" stroke-width="0.6"/>
+    <path class="contour" d="{sheet.path(contour.lines)}" fill="none" stroke="{ink}" stroke-width="{pixels(weight)}"/>
+    </g>
+    """
+}
+
+fn draw_labels(placed: [Label]) -> Html {
+  var texts = List<Html>()
+  for label in placed {
+    place = "translate({pixels(label.at.x)} {pixels(label.at.y)}) rotate({label.angle.round()})"
+    texts.push("<text transform='{place}' y='4'>{depth_text(label.level)}</text>")
+  }
+
+  """
+    <g id="labels" font-size="11" font-weight="bold" text-anchor="middle" stroke="white" stroke-width="3" paint-order="stroke">
+    {texts}
     </g>
     """
 }
@@ -119,9 +157,7 @@ fn key(relief: Relief, sheet: Sheet) -> Html {
     )
   }
 
-  // Captions are at multiples of the interval that leave them room.
-  step = round_number_within(2.5 * span / 7.0 / F64(relief.interval))
-  for level in relief.levels.filter(level => (level / relief.interval) % step == 0) {
+  for level in relief.levels.filter(level => relief.is_index(level)) {
     x = pixels(F64(level - relief.low) / span * key_width)
     parts.push(
       "<path d='M{x},0v17' stroke='{ink}'/><text x='{x}' y='32' text-anchor='middle'>{depth_text(level)}</text>"
@@ -144,4 +180,10 @@ test "bands meet at the levels, and are blue in hollows and rust on bulges" {
   expect ([relief.low] + relief.levels).map(bottom => relief.band_top(bottom))
     == [-200, -100, 0, 100, 130]
   expect relief.band_color(-250) == tint.color(-0.9) and relief.band_color(0) == tint.color(0.2)
+}
+
+test "a few index contours stand out among many" {
+  high = each(400, 999, 123_456)
+  relief = Relief { low: -high, high, interval: 20, levels: levels.between(-high, high, 20) }
+  expect 3 <= relief.levels.count(level => relief.is_index(level)) <= 8 and relief.is_index(0)
 }
