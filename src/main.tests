@@ -140,3 +140,13 @@ test "--max-gap leaves out a stray point, and may leave nothing" with scenarios 
       == refusal(1, "the points make no triangle whose sides are within --max-gap")
   })
 }
+
+test "the symbol's tick points down the dip" with scenarios {
+  (points, symbol) = each(
+    ("0 0 0\n0 1 0\n-1 0 5\n", `d="M0,-26V26M0,0H12" transform="rotate(0)"`),
+    ("0 0 0\n1 0 0\n0 1 5\n", `d="M0,-26V26M0,0H12" transform="rotate(90)"`),
+    ("0 0 0\n1 0 0\n0 0 5\n", `d="M0,-26V26M-9,0H9" transform="rotate(90)"`),
+    ("0 0 0\n1 0 0\n0 1 0\n", `d="M0,-14V14M-14,0H14"`),
+  )
+  with_scan(points, () => { expect run_command("face.xyz 100").stdout.contains(symbol) })
+}

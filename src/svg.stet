@@ -60,6 +60,7 @@ pub fn write<E>(
 
     """)
   add(line_of(heading(title, attitude, relief, sheet)))
+  add(line_of(strike_and_dip_symbol(attitude, sheet)))
 
   rim_path = sheet.path(rim)
   add(line_of("<path d='{rim_path}' fill='{relief.band_color(relief.low)}'/>"))
@@ -91,6 +92,26 @@ fn heading(title: Str, attitude: Attitude, relief: Relief, sheet: Sheet) -> Html
     <text font-size="22" font-weight="bold">Relief of {title}</text>
     <text y="26" font-size="15">Best plane: {attitude.strike_and_dip()} (right-hand rule)</text>
     <text y="47">Seen from the open air. The rock {attitude.outlook()}. Contours every {length_text(relief.interval)} mm.</text>
+    </g>
+    """
+}
+
+// The geologist's symbol, seen from above: a line along the strike, and a tick down the dip. An
+// upright plane has a tick on both sides, and a level one a cross.
+fn strike_and_dip_symbol(attitude: Attitude, sheet: Sheet) -> Html {
+  shape = if attitude.bearings is none {
+    "M0,-14V14M-14,0H14"
+  } else if attitude.dip == 90.0 {
+    "M0,-26V26M-9,0H9"
+  } else {
+    "M0,-26V26M0,0H12"
+  }
+
+  """
+    <g id="strike-and-dip" transform="translate({pixels(sheet.size.x - margin - 34.0)} 66)">
+    <circle r="34" fill="none" stroke="#aaa"/>
+    <path d="M0,-38v8" stroke="{ink}"/><text y="-42" text-anchor="middle">N</text>
+    <path d="{shape}" transform="rotate({attitude.bearings?.strike else 0.0})" stroke="{ink}" stroke-width="2.5"/>
     </g>
     """
 }
