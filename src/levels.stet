@@ -17,7 +17,14 @@ pub fn between(low: Micrometres, high: Micrometres, interval: Interval) -> List<
 
   first = low.ceil_div(interval)
   last = high.floor_div(interval)
-  List.filled_by(max(last - first + 1, 0), i => (first + i) * interval)
+  levels: List<Micrometres> = List.filled_by(max(last - first + 1, 0), i => (first + i) * interval)
+  prove every level in low..=high {
+    if level % interval == 0 {
+      first <= level / interval <= last and levels[level / interval - first] == level
+    }
+  }
+
+  levels
 }
 
 // Gives a depth in millimetres, with its sign.

@@ -1,6 +1,8 @@
 // Triangles in the flattened frame. A draft starts as one huge triangle, the scaffold, and changes
 // only by splits and flips, which cut up the same ground in another way. So no two triangles ever
 // overlap, whichever splits and flips the caller chooses.
+part proofs/mesh
+
 import ./grid { Micrometres, Spot, distance_squared, turn }
 
 // The corners run counterclockwise. They're indexes of spots, or -3 to -1 for the scaffold's.
@@ -38,8 +40,14 @@ fn turn_of(spots: [Spot], a: Int, b: Int, c: Int) -> i128 {
 }
 
 pub type Draft { pub readonly spots: List<Spot>, pub readonly triangles: List<Triangle> }
+  claim every triangle in @triangles { is_sound(@spots, triangle) }
+  claim every place: Place {
+    if place.per > 0 { layers(@spots, @triangles, place) <= 1 }
+  }
 
 pub fn Draft.new(take spots: List<Spot>) -> Draft {
+  claim result.spots == old spots
+
   Draft { spots, triangles: [Triangle { a: -3, b: -2, c: -1 }] }
 }
 
@@ -55,9 +63,13 @@ pub fn Draft.split(edit self, at: Int, p: Int) {
   require turn_of(@spots, p, @triangles[at].c, @triangles[at].a) >= 0
 
   Triangle { a, b, c } = @triangles[at]
+  spec before = @triangles
   @triangles[at] = Triangle { a: p, b: a, c: b }
   @triangles.push(Triangle { a: p, b, c })
   @triangles.push(Triangle { a: p, b: c, c: a })
+  prove every place: Place {
+    layers(@spots, @triangles, place) == layers(@spots, before, place)
+  }
 }
 
 // Turns abc and its neighbor cbd into abd and adc. `side` is the neighbor's side cb.
@@ -72,12 +84,48 @@ pub fn Draft.flip(edit self, at: Int, neighbor: Int, side: Int) {
     panic("flipped triangles make a convex shape")
   }
 
+  spec before = @triangles
   @triangles[at] = Triangle { a, b, c: d }
   @triangles[neighbor] = Triangle { a, b: d, c }
+  prove every place: Place {
+    layers(@spots, @triangles, place) == layers(@spots, before, place)
+  }
 }
 
 // Finished triangles, whose corners are all spots. Some spots may be left unused.
 pub type Mesh { pub readonly spots: List<Spot>, pub readonly triangles: List<Triangle> }
+  // Every triangle has three different corners, and each is one of the spots.
+  claim every t in @triangles { t.a != t.b and t.b != t.c and t.c != t.a }
+  claim every t in @triangles {
+    0 <= t.a < @spots.size and 0 <= t.b < @spots.size and 0 <= t.c < @spots.size
+  }
+
+  // No two triangles overlap.
+  claim every place: Place {
+    every i, first in @triangles {
+      every j, second in @triangles {
+        if is_inside(@spots, first, place) and is_inside(@spots, second, place) { i == j }
+      }
+    }
+  }
+
+// The position (x / per, y / per). Its numbers have no limit, so any overlap, however thin, has
+// one.
+spec data Place { x: Int, y: Int, per: Int }
+
+// This is positive if the place is to the left of the line from a to b.
+spec fn side_of(a: Spot, b: Spot, place: Place) -> Int {
+  opaque
+  (b.x - a.x) * (place.y - a.y * place.per) - (b.y - a.y) * (place.x - a.x * place.per)
+}
+
+// Whether the place is strictly inside the triangle, whichever way round its corners run.
+spec fn is_inside(spots: [Spot], triangle: Triangle, place: Place) -> Bool {
+  (a, b, c) =
+    (corner_at(spots, triangle.a), corner_at(spots, triangle.b), corner_at(spots, triangle.c))
+  (ab, bc, ca) = (side_of(a, b, place), side_of(b, c, place), side_of(c, a, place))
+  place.per > 0 and ((ab > 0 and bc > 0 and ca > 0) or (ab < 0 and bc < 0 and ca < 0))
+}
 
 pub fn Mesh.vertex_count(self) -> Int {
   var is_used = List.filled(@spots.size, false)
@@ -105,6 +153,19 @@ pub fn Mesh.depth_range(self) -> (Micrometres, Micrometres) {
 // Takes the scaffold away, along with any triangles that have a side longer than `max_gap`.
 pub fn Draft.finish(take self, max_gap: Int?) -> Mesh {
   triangles = @triangles.filter(triangle => is_kept(@spots, triangle, max_gap))
+  prove every place: Place {
+    every i, first in triangles {
+      every j, second in triangles {
+        if is_inside(@spots, first, place) and is_inside(@spots, second, place) { i == j }
+      }
+    }
+  } by {
+    if place.per > 0 {
+      fewer_layers(@spots, @triangles, triangle => is_kept(@spots, triangle, max_gap), place)
+      one_layer(@spots, triangles, i, j, place)
+    }
+  }
+
   Mesh { spots: take @spots, triangles }
 }
 
