@@ -79,7 +79,6 @@ proof fn winds_once(spots: [Spot], t: Triangle, place: Place) {
 
   (a, b, c) = (corner_at(spots, t.a), corner_at(spots, t.b), corner_at(spots, t.c))
   weights(a, b, c, place)
-  product_sign(area(a, b, c), place.per)
   product_sign(side_of(a, b, place), offset(c, place))
   product_sign(side_of(b, c, place), offset(a, place))
   product_sign(side_of(c, a, place), offset(b, place))
