@@ -130,7 +130,7 @@ fn run(options: Options) {
   title = name.cut_last('/').1 else name
   io.save_or_print(
     options.out?.path(),
-    add => svg.write(title, face.attitude(), surface, relief, add),
+    add => svg.write(title, face, surface, relief, add),
   ) catch e {
     fail Failure.write_failed("can't write the map: {e}")
   }

@@ -25,8 +25,11 @@ test "a guess at the outside is admitted, and --facing settles it" with scenario
     expect run_command("face.xyz 100").stderr
       .contains("(S)\nwarning: which side is open air is a guess")
 
-    settled = run_command("face.xyz 100 --facing 20").stderr
-    expect settled.contains("faces 000.0° (N)") and not settled.contains("warning")
+    expect run_command("face.xyz 100").stdout.contains("side guessed")
+
+    settled = run_command("face.xyz 100 --facing 20")
+    expect settled.stderr.contains("faces 000.0° (N)") and not settled.stderr.contains("warning")
+    expect not settled.stdout.contains("side guessed")
     expect run_command("face.xyz 100 --facing 90")
       == refusal(2, "--facing points along the face, and not out of it")
     expect run_command("face.xyz 100 --facing {each("361", "-1", "nan")}").exit_code == 2

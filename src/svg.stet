@@ -5,7 +5,7 @@ import ./delaunay { Surface }
 import ./grid { Micrometres }
 import ./labels { Label }
 import ./levels { Interval, depth_text, length_text }
-import ./orientation { Attitude }
+import ./orientation { Attitude, Face }
 import ./sheet { Sheet, margin, pixels, round_number_within }
 import ./tint
 
@@ -44,13 +44,7 @@ fn Relief.is_index(self, level: Int) -> Bool {
 const ink = "#33302b"
 
 // The map goes out a contour at a time, since a fine interval can make it very large.
-pub fn write<E>(
-  title: Str,
-  attitude: Attitude,
-  surface: Surface,
-  relief: Relief,
-  add: fn([u8]) fails E,
-) {
+pub fn write<E>(title: Str, face: Face, surface: Surface, relief: Relief, add: fn([u8]) fails E) {
   rim = contours.rim_lines(surface)
   sheet = Sheet.around(rim)
   (width, height) = (pixels(sheet.size.x), pixels(sheet.size.y))
@@ -59,8 +53,8 @@ pub fn write<E>(
       font-family="sans-serif" font-size="13" fill="{ink}" stroke-linejoin="round">
 
     """)
-  add(line_of(heading(title, attitude, relief, sheet)))
-  add(line_of(strike_and_dip_symbol(attitude, sheet)))
+  add(line_of(heading(title, face, relief, sheet)))
+  add(line_of(strike_and_dip_symbol(face.attitude(), sheet)))
 
   rim_path = sheet.path(rim)
   add(line_of("<path d='{rim_path}' fill='{relief.band_color(relief.low)}'/>"))
@@ -84,14 +78,16 @@ pub fn write<E>(
 
 fn line_of(element: Html) -> Text { element.xml() + "\n" }
 
-fn heading(title: Str, attitude: Attitude, relief: Relief, sheet: Sheet) -> Html {
+fn heading(title: Str, face: Face, relief: Relief, sheet: Sheet) -> Html {
+  attitude = face.attitude()
+  doubt = if face.evidence is :guess { " (side guessed)" } else { "" }
   """
     <title>Relief of {title}</title>
     <rect width="{pixels(sheet.size.x)}" height="{pixels(sheet.size.y)}" fill="white"/>
     <g transform="translate({pixels(margin)} 42)">
     <text font-size="22" font-weight="bold">Relief of {title}</text>
     <text y="26" font-size="15">Best plane: {attitude.strike_and_dip()} (right-hand rule)</text>
-    <text y="47">Seen from the open air. The rock {attitude.outlook()}. Contours every {length_text(relief.interval)} mm.</text>
+    <text y="47">Seen from the open air{doubt}. The rock {attitude.outlook()}. Contours every {length_text(relief.interval)} mm.</text>
     </g>
     """
 }
