@@ -1,6 +1,5 @@
 // Fits the plane that has the least sum of squared perpendicular distances to the points. Unlike a
 // fit of height against position, that works at any dip.
-import arrays
 import vectors { vec3 }
 import extra/space
 import ./scan { Point, Unit }
@@ -21,7 +20,7 @@ pub fn fit(points: [Point], unit: Unit) -> Plane {
   if points.size < 3 { fail NoPlane.too_few_points }
 
   centre = centroid(points)
-  [thinnest, middle, widest] = principal_axes(covariance(points, centre))
+  (thinnest, middle, widest) = principal_axes(covariance(points, centre))
 
   // Points are on one line if their width is under a micrometre, or is lost in rounding.
   width = middle.variance.abs().sqrt()
@@ -57,7 +56,7 @@ data PrincipalAxis { variance: F64, direction: Point }
 const sweeps = 12
 
 // Returns a symmetric matrix's eigenvalues and eigenvectors, from the least value to the greatest.
-fn principal_axes(symmetric: Matrix) -> [PrincipalAxis; 3] {
+fn principal_axes(symmetric: Matrix) -> (PrincipalAxis, PrincipalAxis, PrincipalAxis) {
   var directions = [vec3(1.0, 0.0, 0.0), vec3(0.0, 1.0, 0.0), vec3(0.0, 0.0, 1.0)]
   for _ in 0..sweeps {
     for (i, j) in [(0, 1), (0, 2), (1, 2)] {
@@ -65,13 +64,13 @@ fn principal_axes(symmetric: Matrix) -> [PrincipalAxis; 3] {
     }
   }
 
-  var axes = arrays.map(directions, direction => PrincipalAxis {
+  var axes = directions.map(direction => PrincipalAxis {
     variance: direction.dot(symmetric.apply(direction)),
     direction,
   })
 
   axes.sort_by(axis => axis.variance)
-  axes
+  (axes[0], axes[1], axes[2])
 }
 
 // Turns two perpendicular directions in their plane, by the least angle that leaves no covariance
