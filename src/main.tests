@@ -153,3 +153,27 @@ test "the symbol's tick points down the dip" with scenarios {
   )
   with_scan(points, () => { expect run_command("face.xyz 100").stdout.contains(symbol) })
 }
+
+// So few positions give many scans that are flat, on one line, or have no single best plane.
+type Coordinate = Int where -2 <= it <= 2
+
+test "any scan, of any size, gives a map or a plain refusal" (
+  points: List<(Coordinate, Coordinate, Coordinate)>,
+) with scenarios {
+  (size, interval) = each(("e-6", "0.001"), ("", "500"), ("e7", "5000000000"))
+  lines = points.map(((x, y, z)) => "{x}{size} {y}{size} {z}{size}\n")
+  with_scan(lines.join(""), () => {
+    ran = run_command("face.xyz {interval} --mesh face.obj")
+    if ran.exit_code == 0 {
+      expect ran.stdout.ends_with("</svg>\n")
+      expect not ran.stdout.contains("NaN") and not ran.stdout.contains("inf")
+    } else {
+      expect ran
+        == if points.size < 3 {
+          refusal(1, "a plane needs at least three points")
+        } else {
+          refusal(1, "the points are all on one line, so no plane fits them best")
+        }
+    }
+  })
+}
