@@ -13,3 +13,18 @@
 5. A contour runs where the rock is at that depth, and nowhere else.
 6. The map shows the face as I see it when I stand before it, with bulges as bulges, and with its true strike and dip.
 7. My scan is never overwritten.
+
+## Other rules
+- The best plane has the least sum of squared perpendicular distances. Every point counts, including those that no triangle uses.
+- Depth is measured at right angles to the plane, and is positive toward the open air. The scale bar measures along the plane.
+- The map's left and right are level, and its top is up the face. Level ground has no strike, has north at the top, and ignores `--facing`.
+- Strike follows the right-hand rule. Bearings are from the file's y axis, with no correction for declination. An overhang's dip is under 90° and points back into the hill.
+- When the side is guessed, the map says so too. An exactly upright plane is then seen from the south, or else from the east.
+- `--facing` is refused if it's within 5° of running along the face.
+- Of several points at the same place on the map, to the micrometre, only the outermost is a vertex. The mesh file still lists them all. Rock that folds behind itself is otherwise drawn as one sheet.
+- In the mesh file, corners run counterclockwise as seen from the open air.
+- A vertex that's exactly at a level counts as above it. A level that only touches a summit, or the deepest point, is listed but has no line.
+- The interval and `--max-gap` are more than 0, with at most three decimal places. There's no limit on the number of levels, so a tiny interval gives a huge map, or runs out of memory.
+- A line that isn't a point, including one with `nan` or with decimal commas, stops the run, and its number is given. So does a coordinate over 100,000 km, which is too large to hold to the micrometre.
+- Fewer than three points are refused, and so are points on one line: those whose width is under a micrometre, or under a millionth of their length.
+- The map and the mesh can't go to the same file. Each is saved whole or not at all, and the mesh goes first.
