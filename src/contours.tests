@@ -1,4 +1,3 @@
-import arrays
 import random
 import ./delaunay
 import ./levels
@@ -62,6 +61,11 @@ fn has_depth(surface: Surface, at: Position, depth: Int) -> Bool {
   })
 }
 
+// How far from the tip the side to `other` reaches the level.
+fn toward_level(tip: Spot, other: Spot, level: Int) -> Position {
+  (on_plane(other) - on_plane(tip)) * (F64(level - tip.depth) / F64(other.depth - tip.depth))
+}
+
 // The area and the contour's length in one triangle, from its similar corner triangles.
 fn model(corners: [Spot], level: Int) -> (F64, F64) {
   [low, middle, high] = corners.sorted_by(spot => spot.depth) else panic("there are three")
@@ -70,10 +74,7 @@ fn model(corners: [Spot], level: Int) -> (F64, F64) {
   if level > high.depth { return (0.0, 0.0) }
 
   (tip, base) = if level > middle.depth { (high, low) } else { (low, high) }
-  [u, v] = arrays.map([middle, base], spot => {
-    (on_plane(spot) - on_plane(tip)) * (F64(level - tip.depth) / F64(spot.depth - tip.depth))
-  })
-
+  (u, v) = (toward_level(tip, middle, level), toward_level(tip, base, level))
   cut = u.cross(v).abs() / 2.0
   (if level > middle.depth { cut } else { whole - cut }, (u - v).length())
 }
