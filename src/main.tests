@@ -1,5 +1,5 @@
 // These tests run the real main on a simulated machine.
-import server/scenarios { CommandResult, read_file, run_command }
+import server/scenarios { CommandResult, read_file, run_command, write_file }
 
 // A 2 m square that faces south, 10 m north of the scanner. Its middle bulges by 250 mm.
 const pyramid = "-1 10 0\n1 10 0\n1 10 2\n-1 10 2\n0 9.75 1\n"
@@ -177,3 +177,27 @@ test "any scan, of any size, gives a map or a plain refusal" (
     }
   })
 }
+
+// Here the pyramid is in feet, so its tip is 0.2 ft, or 60.96 mm, out from the plane.
+test "the same rock gives the same map in every unit, and its mesh keeps the unit" with scenarios {
+  (unit, per_foot) = each(("m", 0.3048), ("cm", 30.48), ("mm", 304.8), ("ft", 1.0))
+  lines = pyramid.lines().map(line => {
+    line.words().map(word => (number(word) * per_foot).to_fixed(6)).join(" ")
+  })
+
+  with_scan(lines.join("\n"), () => {
+    ran = run_command("face.xyz 25 --units {unit} --max-gap 610 --mesh face.obj")
+    expect ran.stderr.ends_with("depth: -15.24 to +60.96 mm, with 3 levels\n")
+    mesh = (read_file("face.obj") else "").lines()
+    expect mesh[0].ends_with("The unit is {unit}.")
+    expect mesh[1..6].join("\n") == lines.map(line => "v {line}").join("\n")
+
+    // Its sides are 609.6 mm long, and --max-gap is in millimetres whatever the unit.
+    expect run_command("face.xyz 25 --units {unit} --max-gap 609").exit_code == 1
+
+    write_file("face.xyz", pyramid)
+    expect run_command("face.xyz 25 --units ft").stdout == ran.stdout
+  })
+}
+
+fn number(word: Str) -> F64 { word.to_float() else panic("it's a number") }
