@@ -34,6 +34,10 @@ Options is cli.Cli {
   facing as "--facing DEGREES"
 }
 
+// Files are changed only by the saves in `run`, which has a claim about them.
+claim never uses files except [files.read, io.save_or_print]
+claim never uses io.save_or_print except [run]
+
 // The ways that a run can fail. Each one holds the message for the user.
 type Failure = bad_scan(Text) | cannot_start(Text) | write_failed(Text)
 
@@ -117,6 +121,13 @@ fn print_summary(face: Face, mesh: Mesh, relief: Relief) {
 }
 
 fn run(options: Options) {
+  // Nothing is saved under a name until the system has said that it isn't the scan, by any link.
+  claim before io.save_or_print(target, _) {
+    if target is some(path) { io.is_same_file(path, options.points.path()) returned false }
+  }
+
+  claim before io.reader(path) { path == options.points.path() }
+
   refuse_overwriting(options)
   scanned = read_scan(options.points.path(), options.units)
   face = find_face(scanned, options.facing)

@@ -1,5 +1,6 @@
 // These tests run the real main on a simulated machine.
-import server/scenarios { CommandResult, read_file, run_command, write_file }
+import file_details
+import server/scenarios { CommandResult, main_host, read_file, run_command, write_file }
 
 // A 2 m square that faces south, 10 m north of the scanner. Its middle bulges by 250 mm.
 const pyramid = "-1 10 0\n1 10 0\n1 10 2\n-1 10 2\n0 9.75 1\n"
@@ -86,6 +87,24 @@ test "the scan is never overwritten" with scenarios {
       == refusal(2, "--mesh would overwrite the point file")
     expect run_command("face.xyz 100 -o face.xyz")
       == refusal(2, "--out would overwrite the point file")
+    expect read_file("face.xyz") == pyramid
+  })
+}
+
+test "nor is it overwritten through a hard or a symbolic link" with scenarios {
+  (option, is_hard) = (each("--out", "--mesh"), each(true, false))
+  with_scan(pyramid, () => {
+    main_host().run_function(() => {
+      if is_hard {
+        file_details.make_hard_link("face.xyz", "link")
+      } else {
+        file_details.make_symlink("face.xyz", "link")
+      }
+    })
+
+    expected = refusal(2, "{option} would overwrite the point file")
+    expect run_command("face.xyz 100 {option} link") == expected
+    expect run_command("link 100 {option} face.xyz") == expected
     expect read_file("face.xyz") == pyramid
   })
 }

@@ -28,3 +28,15 @@ expect_text err 'no such file or folder'
 
 expect_exit 0 "$PROGRAM" --help
 expect_text out usage
+
+# The scan is safe under its other names too.
+cp face.xyz before.xyz
+ln face.xyz hard
+ln -s face.xyz soft
+for option in --out --mesh; do
+  for link in hard soft; do
+    expect_exit 2 "$PROGRAM" face.xyz 100 "$option" "$link"
+    expect_text err "$option would overwrite the point file"
+    cmp "$link" before.xyz
+  done
+done
