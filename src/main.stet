@@ -86,8 +86,27 @@ fn refuse_overwriting(options: Options) {
     fail Failure.cannot_start("--mesh would overwrite the point file")
   }
 
+  if out is none and is_redirected_to(points) {
+    fail Failure.cannot_start("standard output is the point file")
+  }
+
+  refuse_shared_output(out, mesh)
+}
+
+fn refuse_shared_output(out: Path?, mesh: Path?) {
   if is_same_file(out, mesh) {
     fail Failure.cannot_start("--out and --mesh are the same file")
+  }
+
+  if out is none and mesh is some(path) and is_redirected_to(path) {
+    fail Failure.cannot_start("standard output and --mesh are the same file")
+  }
+}
+
+// Whether standard output goes to this file, as it does after `> FILE` or `>> FILE`.
+fn is_redirected_to(path: Path) -> Bool {
+  (io.stat(path)?.kind == :file and io.is_same_file(path, "/dev/stdout")) catch e {
+    fail Failure.cannot_start("{e}")
   }
 }
 
@@ -135,7 +154,12 @@ fn run(options: Options) {
   surface = find_surface(scanned, frame, options.max_gap)
 
   relief = Relief.of(surface, options.interval.units)
-  if options.mesh is some(file) { save_mesh(file.path(), surface.mesh, frame, scanned) }
+  if options.mesh is some(file) {
+    save_mesh(file.path(), surface.mesh, frame, scanned)
+
+    // A link to the mesh's name leads to it only now that it exists.
+    refuse_shared_output(options.out?.path(), file.path())
+  }
 
   name = options.points.text()
   title = name.cut_last('/').1 else name

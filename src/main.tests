@@ -126,6 +126,17 @@ test "the two outputs can't share a name" with scenarios {
   })
 }
 
+test "the map doesn't replace the mesh through a link that led nowhere at the start"
+    with scenarios {
+  (out, mesh) = each(("link", "a"), ("a", "link"))
+  with_scan(pyramid, () => {
+    main_host().run_function(() => file_details.make_symlink("a", "link"))
+    expect run_command("face.xyz 100 -o {out} --mesh {mesh}")
+      == refusal(2, "--out and --mesh are the same file")
+    expect (read_file("a") else "").starts_with("# Vertex")
+  })
+}
+
 test "the interval is a positive number of millimetres, to three places" with scenarios {
   with_scan(pyramid, () => {
     expect run_command("face.xyz 12.5").stderr.contains("with 21 levels")

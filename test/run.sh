@@ -40,3 +40,14 @@ for option in --out --mesh; do
     cmp "$link" before.xyz
   done
 done
+
+# Nor is the map printed into the scan, or into the mesh's file.
+expect_exit 2 sh -c '"$PROGRAM" face.xyz 100 >> face.xyz'
+expect_text err 'standard output is the point file'
+cmp face.xyz before.xyz
+expect_exit 2 "$PROGRAM" face.xyz 100 --mesh out
+expect_text err 'standard output and --mesh are the same file'
+
+# Pipes still work at both ends.
+cat face.xyz | "$PROGRAM" /dev/stdin 100 2> err | cat > out
+expect_text out '</svg>'
