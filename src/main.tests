@@ -1,6 +1,9 @@
 // These tests run the real main on a simulated machine.
 import file_details
+import vectors { Vec2, vec2 }
 import server/scenarios { CommandResult, main_host, read_file, run_command, write_file }
+import ./made_up_rock { Rock, columns, rows }
+import ./printed_map { Pixel, PrintedMap, distance_to_lines, number, read_map }
 
 // A 2 m square that faces south, 10 m north of the scanner. Its middle bulges by 250 mm.
 const pyramid = "-1 10 0\n1 10 0\n1 10 2\n-1 10 2\n0 9.75 1\n"
@@ -230,4 +233,99 @@ test "the same rock gives the same map in every unit, and its mesh keeps the uni
   })
 }
 
-fn number(word: Str) -> F64 { word.to_float() else panic("it's a number") }
+// The tests below map a rock of known shape, and read the map back.
+type Facing = Int where 0 <= it < 360
+type Lean = Int where -89 <= it <= 89
+
+// In the rock's steps. Many of its points are exactly at a level.
+const interval_steps = 3
+
+// The gap limit leaves out the slivers that rounding makes along the grid's straight edges.
+fn draw(rock: Rock, is_on_map_grid: Bool = false) -> Text {
+  side = if is_on_map_grid { "--facing {(rock.facing + 60) % 360}" } else { "" }
+  lengths = "{F64(interval_steps) * rock.cell_mm / 100.0} --max-gap {1.5 * rock.cell_mm}"
+  write_file("face.xyz", rock.scan(is_on_map_grid))
+  ran = run_command("face.xyz {lengths} {side}")
+  expect ran.exit_code == 0
+  ran.stdout
+}
+
+fn pixels_per_cell(map: PrintedMap) -> F64 {
+  (top_left, bottom_right) = map.corners()
+  (bottom_right.x - top_left.x) / F64(columns)
+}
+
+fn on_rock(map: PrintedMap, at: Pixel) -> Vec2<F64> {
+  (top_left, bottom_right) = map.corners()
+  vec2(at.x - top_left.x, bottom_right.y - at.y) / pixels_per_cell(map)
+}
+
+fn on_page(map: PrintedMap, at: Vec2<F64>) -> Pixel {
+  (top_left, bottom_right) = map.corners()
+  vec2(top_left.x, bottom_right.y) + vec2(at.x, -at.y) * pixels_per_cell(map)
+}
+
+fn expect_true_contours(rock: Rock, map: PrintedMap) {
+  depths = rock.depths()
+  multiples = List.filled_by(41, i => (i - 20) * interval_steps)
+  expected =
+    multiples.filter(level => depths.any(low => low <= level) and depths.any(high => high >= level))
+  expect map.levels.size == expected.size
+
+  for i, level in map.levels {
+    depth = F64(expected[i])
+    expect level.depth.is_near(depth * rock.step_mm(), 1e-9)
+    for line in level.lines {
+      for j in 1..line.size {
+        for at in [line[j - 1], line[j - 1].mix(line[j], 0.5), line[j]] {
+          expect rock.depth_at(on_rock(map, at)).is_near(depth, 0.01)
+        }
+      }
+    }
+
+    // No stretch is missing: a walk over any cell meets the contour where it passes this depth.
+    for cell in 0..columns * rows {
+      from = vec2(F64(cell % columns), F64(cell / columns)) + vec2(0.02, 0.03)
+      for to in [from + vec2(0.95, 0.0), from + vec2(0.0, 0.95)] {
+        (start, end) = (rock.depth_at(from) - depth, rock.depth_at(to) - depth)
+        if start * end < 0.0 {
+          met = on_page(map, from.mix(to, start / (start - end)))
+          expect distance_to_lines(met, level.lines) < 0.05
+        }
+      }
+    }
+  }
+}
+
+test "any face is drawn as seen from the open air, with true contours, strike and dip" (
+  seed: u32,
+  facing: Facing,
+  lean: Lean,
+  is_on_map_grid: Bool,
+) with scenarios {
+  rock = Rock.new(seed, facing, lean, 1_000.0)
+  with_scan("", () => {
+    drawn = draw(rock, is_on_map_grid)
+    expect_true_contours(rock, read_map(drawn))
+
+    strike = (facing + if lean < 0 { 90 } else { 270 }) % 360
+    expect drawn.contains("strike {strike.zero_pad(3)}.0°, dip {90 - lean.abs()}.0° ")
+    expect drawn.contains("transform=\"rotate({strike})\" stroke")
+    expect drawn.contains("The rock faces {facing.zero_pad(3)}.0° ")
+    expect drawn.contains("overhangs by {-lean}.0°") == (lean < 0)
+    expect drawn.contains("Contours every 30 mm.")
+  })
+}
+
+// The bars run from 20 mm to 2 km, and include 500 mm and 1 m, where the caption's unit changes.
+test "the scale bar measures the rock, across and up" with scenarios {
+  rock = Rock.new(1, 200, 20, each(20.0, 100.0, 500.0, 600.0, 1_500.0, 40_000.0, 1_200_000.0))
+  with_scan("", () => {
+    map = read_map(draw(rock, is_on_map_grid: true))
+    (top_left, bottom_right) = map.corners()
+    measured = (bottom_right - top_left) * (map.bar_length / map.bar_pixels / rock.cell_mm)
+    expect measured.x.is_near(F64(columns), 0.001) and measured.y.is_near(F64(rows), 0.001)
+    expect 100.0 <= map.bar_pixels <= 280.0
+    expect_true_contours(rock, map)
+  })
+}
