@@ -3,7 +3,7 @@ import file_details
 import vectors { Vec2, vec2 }
 import server/scenarios { CommandResult, main_host, read_file, run_command, write_file }
 import ./made_up_rock { Rock, columns, rows }
-import ./printed_map { Pixel, PrintedMap, distance_to_lines, number, read_map }
+import ./printed_map { Pixel, PrintedMap, distance_to_lines, number, read_map, redness }
 
 // A 2 m square that faces south, 10 m north of the scanner. Its middle bulges by 250 mm.
 const pyramid = "-1 10 0\n1 10 0\n1 10 2\n-1 10 2\n0 9.75 1\n"
@@ -327,5 +327,45 @@ test "the scale bar measures the rock, across and up" with scenarios {
     expect measured.x.is_near(F64(columns), 0.001) and measured.y.is_near(F64(rows), 0.001)
     expect 100.0 <= map.bar_pixels <= 280.0
     expect_true_contours(rock, map)
+  })
+}
+
+// The plane's own cream is a little more red than blue.
+const cream = "#f8f5e9"
+
+test "bulges are rust and hollows are blue, as the key says" (seed: u32) with scenarios {
+  rock = Rock.new(seed, 135, 8, 1_000.0)
+  with_scan("", () => {
+    map = read_map(draw(rock))
+    (low, high) = (F64(rock.depths().min() else 0), F64(rock.depths().max() else 0))
+    key_scale = map.swatches[0].width / (high - low)
+
+    // The key runs from the deepest hollow to the furthest bulge, and its numbers are in place.
+    [hollow, _, bulge, ..] = map.key_texts else panic("the key has a heading")
+    expect hollow.text == "Hollow" and hollow.x == 0.0
+    expect bulge.text == "Bulge" and bulge.x == map.swatches[0].width
+    (left, right) = (map.key_color_at(hollow.x), map.key_color_at(bulge.x - 1.0))
+    expect redness(left) < redness(cream) < redness(right)
+
+    // The larger extreme sets the scale, and gets a strong tint.
+    expect if high > -low { redness(right) > 120 } else { redness(left) < -70 }
+    expect map.key_texts.size >= 5
+    for mark in map.key_texts[3..] {
+      expect mark.x.is_near((number(mark.text) / rock.step_mm() - low) * key_scale, 0.01)
+    }
+
+    for i in 1..map.swatches.size {
+      expect redness(map.swatches[i - 1].color) <= redness(map.swatches[i].color)
+    }
+
+    for i in 0..9 * columns * rows {
+      at = vec2(F64(i % (3 * columns)) + 0.41, F64(i / (3 * columns)) + 0.57) / 3.0
+      depth = rock.depth_at(at)
+      if map.levels.any(level => depth.is_near(level.depth / rock.step_mm(), 0.01)) { continue }
+
+      color = map.color_at(on_page(map, at))
+      expect (redness(color) > redness(cream)) == (depth > 0.0)
+      expect color == map.key_color_at((depth - low) * key_scale)
+    }
   })
 }

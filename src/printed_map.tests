@@ -6,22 +6,51 @@ pub type Pixel = Vec2<F64>
 
 pub data PrintedLevel { depth: F64, lines: List<List<Pixel>> }
 
+// Some ground, and the color that's painted over it.
+pub data Paint { outline: List<List<Pixel>>, color: Text }
+
+// `from` and `x` are measured from the key's left end.
+pub data Swatch { from: F64, width: F64, color: Text }
+pub data KeyText { x: F64, text: Text }
+
 pub data PrintedMap {
   rim: List<Pixel>,
   levels: List<PrintedLevel>,
   bar_pixels: F64,
   bar_length: F64,
+  paints: List<Paint>,
+  swatches: List<Swatch>,
+  key_texts: List<KeyText>,
 }
 
 pub fn read_map(svg: Str) -> PrintedMap {
   text = svg.replace("'", "\"")
-  bar = group(text, "scale-bar")
+  (bar, key) = (group(text, "scale-bar"), group(text, "key"))
   PrintedMap {
     rim: read_path(after(text, `id="rim"`))[0],
     levels: all_after(text, `<g class="level">`).map(read_level),
     bar_pixels: number(attribute(after(bar, "<rect"), "width")),
     bar_length: read_length(content(all_after(bar, "<text")[2])),
+    paints: painted(text, "<path").map(path => {
+      Paint { outline: read_path(path), color: attribute(path, "fill") }
+    }),
+    swatches: painted(key, "<rect").map(rect => {
+      Swatch {
+        from: x_of(rect),
+        width: number(attribute(rect, "width")),
+        color: attribute(rect, "fill"),
+      }
+    }),
+    key_texts: all_after(key, "<text").map(item => KeyText { x: x_of(item), text: content(item) }),
   }
+}
+
+fn painted(text: Str, tag: Str) -> List<Text> {
+  all_after(text, tag).filter(element => before(element, ">").contains(`fill="#`))
+}
+
+fn x_of(element: Str) -> F64 {
+  if before(element, ">").contains(" x=") { number(attribute(element, "x")) } else { 0.0 }
 }
 
 fn read_level(text: Str) -> PrintedLevel {
@@ -73,6 +102,35 @@ pub fn PrintedMap.corners(self) -> (Pixel, Pixel) {
   var low = @rim[0], high = @rim[0]
   for pixel in @rim { (low, high) = (low.min(pixel), high.max(pixel)) }
   (low, high)
+}
+
+// Later paint covers earlier, on the map and on the key.
+pub fn PrintedMap.color_at(self, at: Pixel) -> Text {
+  @paints.last_where(paint => winding(at, paint.outline) != 0)?.color else "white"
+}
+
+pub fn PrintedMap.key_color_at(self, x: F64) -> Text {
+  @swatches.last_where(swatch => swatch.from <= x < swatch.from + swatch.width)?.color else "white"
+}
+
+// SVG fills the ground that a path winds around.
+fn winding(at: Pixel, lines: [List<Pixel>]) -> Int {
+  var turns = 0
+  for line in lines {
+    for i in 1..line.size {
+      (from, to) = (line[i - 1] - at, line[i] - at)
+      if from.y <= 0.0 < to.y and from.cross(to) > 0.0 { turns += 1 }
+      if to.y <= 0.0 < from.y and from.cross(to) < 0.0 { turns -= 1 }
+    }
+  }
+
+  turns
+}
+
+// How much more red than blue a color such as #c45c32 has.
+pub fn redness(color: Str) -> Int {
+  rgb = color.trim_prefix("#").parse_digits(16) else panic("it's a color")
+  Int(rgb >> 16) - Int(rgb & 255)
 }
 
 pub fn distance_to_lines(at: Pixel, lines: [List<Pixel>]) -> F64 {
