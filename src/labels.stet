@@ -36,14 +36,18 @@ fn is_clear(labels: [Label], at: Position, level: Int) -> Bool {
 // the small wiggles that a dense scan's noise gives.
 fn evenly_spaced(line: Line, step: F64) -> List<Position> {
   var marks = copy line.first_items(1)
-  for position in line {
-    loop {
-      last = marks[marks.size - 1]
-      distance = (position - last).length()
-      if distance < step { break }
-      marks.push(last.mix(position, step / distance))
+  for i in 1..line.size {
+    while (line[i] - marks[marks.size - 1]).length() >= step {
+      marks.push(exit_from_circle(line[i - 1], line[i], marks[marks.size - 1], step))
     }
   }
 
   marks
+}
+
+// Where the way from `from` to `to` leaves a circle that it passes through.
+fn exit_from_circle(from: Position, to: Position, centre: Position, radius: F64) -> Position {
+  ahead = (to - from).normalize() else panic("one end is outside the circle, and the other isn't")
+  aside = (centre - from).cross(ahead)
+  from + ahead * ((centre - from).dot(ahead) + max(radius * radius - aside * aside, 0.0).sqrt())
 }

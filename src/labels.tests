@@ -26,3 +26,9 @@ test "a small ring, or a line with no room, has no label" {
   add_along(edit labels, [vec2(0.0, 0.0), vec2(600.0, 0.0)], 0, _ => false)
   expect labels.is_empty()
 }
+
+test "a label stays on its line after a corner" {
+  var labels = List<Label>()
+  add_along(edit labels, [vec2(0.0, 0.0), vec2(30.0, 0.0), vec2(30.0, 600.0)], 5, _ => true)
+  expect labels.size == 3 and labels.all(label => label.at.x == 30.0 or label.at.y == 0.0)
+}

@@ -369,3 +369,14 @@ test "bulges are rust and hollows are blue, as the key says" (seed: u32) with sc
     }
   })
 }
+
+test "each label sits on a contour of the depth that it gives" (seed: u32) with scenarios {
+  with_scan("", () => {
+    map = read_map(draw(Rock.new(seed, 135, 8, 1_000.0)))
+    expect map.labels.size >= 3
+    for label in map.labels {
+      level = map.levels.first_where(level => level.depth == label.depth) else panic("it's a level")
+      expect distance_to_lines(label.at, level.lines) < 0.05
+    }
+  })
+}

@@ -6,6 +6,8 @@ pub type Pixel = Vec2<F64>
 
 pub data PrintedLevel { depth: F64, lines: List<List<Pixel>> }
 
+pub data PrintedLabel { depth: F64, at: Pixel }
+
 // Some ground, and the color that's painted over it.
 pub data Paint { outline: List<List<Pixel>>, color: Text }
 
@@ -16,6 +18,7 @@ pub data KeyText { x: F64, text: Text }
 pub data PrintedMap {
   rim: List<Pixel>,
   levels: List<PrintedLevel>,
+  labels: List<PrintedLabel>,
   bar_pixels: F64,
   bar_length: F64,
   paints: List<Paint>,
@@ -29,6 +32,7 @@ pub fn read_map(svg: Str) -> PrintedMap {
   PrintedMap {
     rim: read_path(after(text, `id="rim"`))[0],
     levels: all_after(text, `<g class="level">`).map(read_level),
+    labels: all_after(group(text, "labels"), "<text").map(read_label),
     bar_pixels: number(attribute(after(bar, "<rect"), "width")),
     bar_length: read_length(content(all_after(bar, "<text")[2])),
     paints: painted(text, "<path").map(path => {
@@ -58,6 +62,11 @@ fn read_level(text: Str) -> PrintedLevel {
     depth: read_length(content(text)),
     lines: read_path(after(text, `class="contour"`)),
   }
+}
+
+fn read_label(element: Str) -> PrintedLabel {
+  place = before(after(element, "translate("), ")")
+  PrintedLabel { depth: number(content(element)), at: read_pixel(place, " ") }
 }
 
 fn read_length(caption: Str) -> F64 {
