@@ -17,7 +17,7 @@
 ## Other rules
 - The best plane has the least sum of squared perpendicular distances. Every point counts, including those that no triangle uses.
 - Depth is measured at right angles to the plane, and is positive toward the open air. The scale bar measures along the plane.
-- The map's left and right are level, and its top is up the face. Level ground has no strike, has north at the top, and ignores `--facing`.
+- The map's left and right are level, and its top is up the face. Level ground, or a level roof seen from below, has no strike, has north at the top, and ignores `--facing`.
 - Strike follows the right-hand rule. Bearings are from the file's y axis, with no correction for declination. An overhang's dip is under 90° and points back into the hill.
 - When the side is guessed, the map says so too. An exactly upright plane is then seen from the south, or else from the east.
 - `--facing` is refused if it's within 5° of running along the face.

@@ -11,7 +11,7 @@ pub type Frame { to_scanner: space.Pose<F64>, to_flat: space.Pose<F64>, unit: Un
 // The plane's normal has to point out of the rock. The x axis is level, so the map is upright.
 pub fn Frame.new(plane: Plane, unit: Unit) -> Frame {
   right = if orientation.is_level(plane) {
-    vec3(1.0, 0.0, 0.0)
+    vec3(0.0, 1.0, 0.0).cross(plane.normal)  // This puts north at the top, from either side.
   } else {
     vec3(0.0, 0.0, 1.0).cross(plane.normal).normalize() else panic("the plane isn't level")
   }

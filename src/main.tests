@@ -380,3 +380,14 @@ test "each label sits on a contour of the depth that it gives" (seed: u32) with 
     }
   })
 }
+
+// The triangle has its right angle at the south-west, which is on the right as seen from below.
+test "level ground has north at the top, and so does a level roof seen from below" with scenarios {
+  (height, right_angle) = each((-5, vec2(50.0, 1020.0)), (5, vec2(950.0, 1020.0)))
+  with_scan("0 0 {height}\n1 0 {height}\n0 1 {height}\n", () => {
+    drawn = run_command("face.xyz 100 {each("", "--facing 90")}").stdout
+    expect drawn.contains(if height < 0 { "faces up" } else { "faces down" })
+    rim = read_map(drawn).rim
+    expect rim.has(right_angle) and rim.has(vec2(right_angle.x, 120.0))
+  })
+}
