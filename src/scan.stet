@@ -61,6 +61,7 @@ fn split_fields(line: [u8]) -> List<[u8]> {
 // A header names the columns, or gives the count of points, as in a .pts file.
 fn is_header(fields: [[u8]]) -> Bool {
   if fields is [count] and count.to_u64() is not none { return true }
+  if fields is [east, ..] and east.trim().to_inf_or_nan() is not none { return false }
   not fields.any(field => field.words().any(starts_like_a_number))
 }
 

@@ -24,6 +24,11 @@ test "a damaged first point isn't taken for a header" {
   expect read_text(line) fails BadLine { number: 1, problem: :not_a_point }
 }
 
+test "nor is a first point that the scanner couldn't measure" {
+  line = each("nan nan nan", "NaN,NaN,NaN", "inf inf inf", "nan")
+  expect read_text("{line}\n1 2 3") fails BadLine { number: 1, .. }
+}
+
 test "coordinates reach 100,000 km in any unit" {
   expect read_text("1e8 -1e8 0").size == 1
   expect read_text("1e11 -1e11 0", :mm).size == 1
