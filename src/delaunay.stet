@@ -13,6 +13,8 @@ pub data Surface { mesh: Mesh, rim: List<Edge> }
 // Of several spots with the same x and y, only the outermost is used. Triangles with a side
 // longer than `max_gap` micrometres are left out, since they span sky or rock that wasn't scanned.
 pub fn triangulate(take spots: List<Spot>, max_gap: Int? = none) -> Surface {
+  claim result.mesh.spots == old spots
+
   order = insertion_order(spots)
   var builder = Builder { draft: Draft.new(spots), twins: [no_twin, no_twin, no_twin] }
   var recent = 0

@@ -67,6 +67,12 @@ fn find_face(scanned: Scan, facing: orientation.Bearing?) -> Face {
 }
 
 fn find_surface(scanned: Scan, frame: Frame, max_gap: Length?) -> Surface {
+  // Spot n is the scan's point n, so an index of a spot is also an index of a point.
+  claim if succeeds {
+    result.mesh.spots.size == scanned.points.size
+      and every i, point in scanned.points { result.mesh.spots[i] == frame.flatten(point) }
+  }
+
   surface = delaunay.triangulate(scanned.points.map(point => frame.flatten(point)), max_gap?.units)
   if surface.mesh.triangles.is_empty() {
     limit = if max_gap is none { "" } else { " whose sides are within --max-gap" }

@@ -100,6 +100,9 @@ pub type Mesh { pub readonly spots: List<Spot>, pub readonly triangles: List<Tri
     0 <= t.a < @spots.size and 0 <= t.b < @spots.size and 0 <= t.c < @spots.size
   }
 
+  // Every triangle has some area, and its corners run counterclockwise.
+  claim every t in @triangles { area(@spots[t.a], @spots[t.b], @spots[t.c]) > 0 }
+
   // No two triangles overlap.
   claim every place: Place {
     every i, first in @triangles {
@@ -108,6 +111,11 @@ pub type Mesh { pub readonly spots: List<Spot>, pub readonly triangles: List<Tri
       }
     }
   }
+
+// Twice the area, which is negative if the corners run clockwise.
+spec fn area(a: Spot, b: Spot, c: Spot) -> Int {
+  (b.x - a.x) * (c.y - a.y) - (b.y - a.y) * (c.x - a.x)
+}
 
 // The position (x / per, y / per). Its numbers have no limit, so any overlap, however thin, has
 // one.
@@ -152,7 +160,13 @@ pub fn Mesh.depth_range(self) -> (Micrometres, Micrometres) {
 
 // Takes the scaffold away, along with any triangles that have a side longer than `max_gap`.
 pub fn Draft.finish(take self, max_gap: Int?) -> Mesh {
+  claim result.spots == old @spots
+
   triangles = @triangles.filter(triangle => is_kept(@spots, triangle, max_gap))
+  if triangles.any(t => turn(@spots[t.a], @spots[t.b], @spots[t.c]) == 0) {
+    panic("a side that a split lands on is always flipped")
+  }
+
   prove every place: Place {
     every i, first in triangles {
       every j, second in triangles {

@@ -13,10 +13,6 @@ spec fn corner_at(spots: [Spot], corner: Int) -> Spot {
   if corner == -2 { Spot { x: far, y: -far } } else { Spot { x: 0, y: far } }
 }
 
-spec fn area(a: Spot, b: Spot, c: Spot) -> Int {
-  (b.x - a.x) * (c.y - a.y) - (b.y - a.y) * (c.x - a.x)
-}
-
 spec fn is_sound(spots: [Spot], t: Triangle) -> Bool {
   t.a != t.b
     and t.b != t.c
