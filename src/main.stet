@@ -153,6 +153,9 @@ fn run(options: Options) {
 
   claim before io.reader(path) { path == options.points.path() }
 
+  // The map's levels are for the interval that was asked for.
+  claim before svg.write(_, _, _, relief, _) { relief.interval == options.interval.units }
+
   refuse_overwriting(options)
   scanned = read_scan(options.points.path(), options.units)
   face = find_face(scanned, options.facing)

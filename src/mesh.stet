@@ -144,12 +144,34 @@ pub fn Mesh.vertex_count(self) -> Int {
   is_used.count(used => used)
 }
 
+// Whether no vertex is outside this range of depths, and some vertex is at each end of it.
+pub spec fn Mesh.has_depth_range(self, low: Int, high: Int) -> Bool {
+  (every t in @triangles { is_within_depths(@spots, t, low, high) })
+    and (any t in @triangles { has_corner_at_depth(@spots, t, low) })
+    and (any t in @triangles { has_corner_at_depth(@spots, t, high) })
+}
+
+spec fn is_within_depths(spots: [Spot], t: Triangle, low: Int, high: Int) -> Bool {
+  low <= spots[t.a].depth <= high
+    and low <= spots[t.b].depth <= high
+    and low <= spots[t.c].depth <= high
+}
+
+spec fn has_corner_at_depth(spots: [Spot], t: Triangle, depth: Int) -> Bool {
+  spots[t.a].depth == depth or spots[t.b].depth == depth or spots[t.c].depth == depth
+}
+
 // Returns the least and the greatest depth of any vertex.
 pub fn Mesh.depth_range(self) -> (Micrometres, Micrometres) {
   require @triangles.size > 0
+  claim @has_depth_range(result.0, result.1)
 
   var low = @spots[@triangles[0].a].depth, high = low
-  for triangle in @triangles {
+  for at, triangle in @triangles {
+    invariant every t in @triangles[..at] { is_within_depths(@spots, t, low, high) }
+    invariant any t in @triangles { has_corner_at_depth(@spots, t, low) }
+    invariant any t in @triangles { has_corner_at_depth(@spots, t, high) }
+
     for corner in [triangle.a, triangle.b, triangle.c] {
       (low, high) = (min(low, @spots[corner].depth), max(high, @spots[corner].depth))
     }

@@ -10,14 +10,25 @@ import ./sheet { Sheet, margin, pixels, round_number_within }
 import ./tint
 
 // `low` and `high` are the depths of the deepest hollow and the furthest bulge.
-pub data Relief {
-  low: Micrometres,
-  high: Micrometres,
-  interval: Interval,
-  levels: List<Micrometres>,
+pub type Relief {
+  pub readonly low: Micrometres,
+  pub readonly high: Micrometres,
+  pub readonly interval: Interval,
+  pub readonly levels: List<Micrometres>,
 }
+  // The levels are the multiples of the interval from low to high, in order and each once.
+  claim every level in @levels { level % @interval == 0 and @low <= level <= @high }
+  claim every i in 0..@levels.size {
+    every j in i + 1..@levels.size { @levels[i] < @levels[j] }
+  }
+
+  claim every level in @low..=@high {
+    if level % @interval == 0 { @levels.has(level) }
+  }
 
 pub fn Relief.of(surface: Surface, interval: Interval) -> Relief {
+  claim surface.mesh.has_depth_range(result.low, result.high) and result.interval == interval
+
   (low, high) = surface.mesh.depth_range()
   Relief { low, high, interval, levels: levels.between(low, high, interval) }
 }
@@ -45,6 +56,15 @@ const ink = "#33302b"
 
 // The map goes out a contour at a time, since a fine interval can make it very large.
 pub fn write<E>(title: Str, face: Face, surface: Surface, relief: Relief, add: fn([u8]) fails E) {
+  proved require surface.mesh.has_depth_range(relief.low, relief.high)
+
+  // Each of the levels is drawn once, in order, and nothing else is drawn as a contour.
+  claim before draw_contour(contour, _, _) {
+    relief.levels.get(draw_contour.calls.size) == contour.level
+  }
+
+  claim if succeeds { draw_contour.calls.size == relief.levels.size }
+
   rim = contours.rim_lines(surface)
   sheet = Sheet.around(rim)
   (width, height) = (pixels(sheet.size.x), pixels(sheet.size.y))
