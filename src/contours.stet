@@ -95,23 +95,74 @@ fn to_lines(spots: [Spot], segments: [Segment], level: Int) -> List<Line> {
 // Joins segments end to end, using each once. Several may start at one node, where the rim touches
 // itself.
 fn chains(segments: [Segment]) -> List<List<Node>> {
+  claim every s: Segment { is_in_chains(result, s) == segments.has(s) }
+
   var onward = Map<Node, List<Node>>()
-  for segment in segments { onward.get_or_insert(segment.from, []).push(segment.to) }
+  for at, segment in segments {
+    invariant every s: Segment { is_unused(onward, s) == segments[..at].has(s) }
+
+    onward.get_or_insert(segment.from, []).push(segment.to)
+  }
 
   // Open chains go first, so that none is entered in its middle.
   ends = Set.of(segments.map(segment => segment.to))
   starts = segments.map(segment => segment.from)
+  in_order = starts.filter(node => not ends.has(node)) + starts
   var found = List<List<Node>>()
-  for start in starts.filter(node => not ends.has(node)) + starts {
-    var chain: List<Node> = [start]
-    while edit onward.get(chain[chain.size - 1]) is some(choices) and choices.pop() is some(next) {
-      chain.push(next)
+  for at, start in in_order {
+    invariant every s: Segment {
+      segments.has(s) == (is_unused(onward, s) or is_in_chains(found, s))
     }
 
-    if chain.size > 1 { found.push(chain) }
+    invariant every s: Segment {
+      if is_unused(onward, s) { not in_order[..at].has(s.from) }
+    }
+
+    while onward.get(start) is some(choices) and not choices.is_empty() {
+      invariant every s: Segment {
+        segments.has(s) == (is_unused(onward, s) or is_in_chains(found, s))
+      }
+
+      invariant every s: Segment {
+        if is_unused(onward, s) { not in_order[..at].has(s.from) }
+      }
+
+      found.push(follow(edit onward, start))
+    }
   }
 
   found
+}
+
+// Uses up segments from `start` on, until it comes to a node that has none left.
+fn follow(edit onward: Map<Node, List<Node>>, start: Node) -> List<Node> {
+  claim every s: Segment {
+    is_unused(old onward, s) == (is_unused(onward, s) or is_link(result, s))
+  }
+
+  var chain: List<Node> = [start]
+  while edit onward.get(chain[chain.size - 1]) is some(choices) and choices.pop() is some(next) {
+    invariant chain.size > 0
+    invariant every s: Segment {
+      is_unused(old onward, s) == (is_unused(onward, s) or is_link(chain, s))
+    }
+
+    chain.push(next)
+  }
+
+  chain
+}
+
+spec fn is_unused(onward: Map<Node, List<Node>>, s: Segment) -> Bool {
+  onward.get(s.from) is some(choices) and choices.has(s.to)
+}
+
+spec fn is_link(chain: [Node], s: Segment) -> Bool {
+  any i in 1..chain.size { chain[i - 1] == s.from and chain[i] == s.to }
+}
+
+spec fn is_in_chains(found: [List<Node>], s: Segment) -> Bool {
+  any chain in found { is_link(chain, s) }
 }
 
 fn position_of(spots: [Spot], node: Node, level: Int) -> Position {
