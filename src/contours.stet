@@ -1,5 +1,7 @@
 // Traces where the triangles cross each level. A corner that's exactly at a level counts as above
 // it, so a contour never forks, and enters and leaves each triangle just once.
+part proofs/contours
+
 import vectors { vec2 }
 import ./delaunay { Edge, Surface }
 import ./grid { Micrometres, Spot }
@@ -84,7 +86,7 @@ fn part_above(spots: [Spot], edge: Edge, level: Int) -> Segment? {
 }
 
 // A summit that only touches the level gives a line of no length, which is left out.
-fn to_lines(spots: [Spot], segments: [Segment], level: Int) -> List<Line> {
+fn to_lines(spots: [Spot], segments: [Segment], level: Micrometres) -> List<Line> {
   chains(segments).filter_map(chain => {
     var line = chain.map(node => position_of(spots, node, level))
     line.dedup()
@@ -153,26 +155,41 @@ fn follow(edit onward: Map<Node, List<Node>>, start: Node) -> List<Node> {
   chain
 }
 
-spec fn is_unused(onward: Map<Node, List<Node>>, s: Segment) -> Bool {
-  onward.get(s.from) is some(choices) and choices.has(s.to)
-}
-
-spec fn is_link(chain: [Node], s: Segment) -> Bool {
-  any i in 1..chain.size { chain[i - 1] == s.from and chain[i] == s.to }
-}
-
-spec fn is_in_chains(found: [List<Node>], s: Segment) -> Bool {
-  any chain in found { is_link(chain, s) }
-}
-
-fn position_of(spots: [Spot], node: Node, level: Int) -> Position {
+fn position_of(spots: [Spot], node: Node, level: Micrometres) -> Position {
   match node {
     :corner(corner) => on_plane(spots[corner])
-    :crossing(below, above) => {
-      fraction = F64(spots[above].depth - level) / F64(spots[above].depth - spots[below].depth)
-      on_plane(spots[above]) + (on_plane(spots[below]) - on_plane(spots[above])) * fraction
-    }
+    :crossing(below, above) => level_point(spots[below], spots[above], level)
   }
+}
+
+// Where the side between two corners is at the level.
+fn level_point(below: Spot, above: Spot, level: Micrometres) -> Position {
+  claim never panics
+  claim if below.depth < level <= above.depth { result.is_finite() }
+
+  // It's as far along the side as the level is along the side's rise, to within a micrometre.
+  claim if below.depth < level <= above.depth and is_in_reach(below) and is_in_reach(above) {
+    share = F64(level - below.depth) / F64(above.depth - below.depth)
+    is_along(result.x, F64(below.x), F64(above.x), share)
+      and is_along(result.y, F64(below.y), F64(above.y), share)
+  } by {
+    rounding_is_small(below.x, above.x, above.depth - level, above.depth - below.depth)
+    rounding_is_small(below.y, above.y, above.depth - level, above.depth - below.depth)
+  }
+
+  fraction = F64(above.depth - level) / F64(above.depth - below.depth)
+  on_plane(above) + (on_plane(below) - on_plane(above)) * fraction
+}
+
+spec fn is_along(value: F64, from: F64, to: F64, share: F64) -> Bool {
+  (value - (from + (to - from) * share)).abs() <= 1.0
+}
+
+// 400,000 km, which is more than any two points of a point file can be apart.
+const reach = 400_000_000_000_000
+
+spec fn is_in_reach(spot: Spot) -> Bool {
+  spot.x.abs() <= reach and spot.y.abs() <= reach and spot.depth.abs() <= reach
 }
 
 fn on_plane(spot: Spot) -> Position { vec2(F64(spot.x), F64(spot.y)) }
