@@ -5,7 +5,7 @@ part proofs/contours
 import vectors { vec2 }
 import ./delaunay { Edge, Surface }
 import ./grid { Micrometres, Spot }
-import ./mesh { Triangle }
+import ./mesh { Mesh, Triangle }
 
 pub type Position = vectors.Vec2<F64>
 
@@ -16,27 +16,120 @@ pub type Line = List<Position>
 // all of that rock, which follow the rim where they have to.
 pub data Contour { level: Micrometres, lines: List<Line>, outline: List<Line> }
 
-// The levels have to increase. Only one contour is in memory at a time.
-pub fn trace<E>(surface: Surface, levels: [Micrometres], handle: fn(Contour) fails E) {
-  spots = surface.mesh.spots
-  var waiting = surface.mesh.triangles.filter(triangle => spans_a_level(spots, triangle, levels))
-  waiting.sort_by_int(triangle => -lowest(spots, triangle))
+// The lines' straight pieces are exactly the level's crossings of the mesh's triangles. A triangle
+// is flat, so the rock is at the level all along such a piece.
+pub spec fn Contour.is_true_to(self, mesh: Mesh) -> Bool {
+  every piece: Piece {
+    has_piece(@lines, piece)
+      == (piece.from != piece.to
+        and any t in mesh.triangles { runs_across(mesh.spots, t, @level, piece) })
+  }
+}
 
-  var crossed = List<Triangle>()
-  for level in levels {
-    while waiting.last() is some(triangle) and lowest(spots, triangle) < level {
-      crossed.push(triangle)
-      _ = waiting.pop()
+spec data Piece { from: Position, to: Position }
+
+spec fn has_piece(lines: [Line], piece: Piece) -> Bool {
+  any line in lines { has_step(line, piece) }
+}
+
+spec fn has_step(line: [Position], piece: Piece) -> Bool {
+  any i in 1..line.size { line[i - 1] == piece.from and line[i] == piece.to }
+}
+
+// Going counterclockwise around the triangle, the rock falls through the level at `from`, and rises
+// through it at `to`.
+spec fn runs_across(spots: [Spot], t: Triangle, level: Micrometres, piece: Piece) -> Bool {
+  (a, b, c) = (spot_at(spots, t.a), spot_at(spots, t.b), spot_at(spots, t.c))
+  Piece { from, to } = piece
+  (meets(b, a, level, from) or meets(c, b, level, from) or meets(a, c, level, from))
+    and (meets(a, b, level, to) or meets(b, c, level, to) or meets(c, a, level, to))
+}
+
+spec fn meets(below: Spot, above: Spot, level: Micrometres, at: Position) -> Bool {
+  below.depth < level <= above.depth and at == level_point(below, above, level)
+}
+
+// A mesh's corners are all in range, so the default is never used.
+spec fn spot_at(spots: [Spot], corner: Int) -> Spot { spots.get(corner) else Spot { x: 0, y: 0 } }
+
+// Only one contour is in memory at a time.
+pub fn trace<E>(surface: Surface, levels: [Micrometres], handle: fn(Contour) fails E) {
+  proved require is_increasing(levels)
+
+  spots = surface.mesh.spots
+  var waiting = lowest_last(surface.mesh, levels), crossed = List<Triangle>()
+  for at, level in levels {
+    invariant is_lowest_last(spots, waiting)
+    invariant every t in waiting { surface.mesh.triangles.has(t) }
+    invariant every t in crossed {
+      surface.mesh.triangles.has(t) and at > 0 and least(spots, t) < levels[at - 1]
     }
 
-    crossed.retain(triangle => highest(spots, triangle) >= level)
-    segments = crossed.map(triangle => segment_across(spots, triangle, level))
-    along_rim = surface.rim.filter_map(edge => part_above(spots, edge, level))
-    handle(Contour {
-      level,
-      lines: to_lines(spots, segments, level),
-      outline: to_lines(spots, segments + along_rim, level),
-    })
+    invariant every t in surface.mesh.triangles {
+      every later in at..levels.size {
+        if spans(spots, t, levels[later]) { waiting.has(t) or crossed.has(t) }
+      }
+    }
+
+    advance(spots, edit waiting, edit crossed, level)
+    handle(contour_at(surface, crossed, level))
+  }
+}
+
+// Returns the triangles that some level crosses.
+fn lowest_last(mesh: Mesh, levels: [Micrometres]) -> List<Triangle> {
+  proved require is_increasing(levels)
+  claim is_lowest_last(mesh.spots, result)
+  claim every t in result { mesh.triangles.has(t) }
+  claim every t in mesh.triangles {
+    every level in levels {
+      if spans(mesh.spots, t, level) { result.has(t) }
+    }
+  }
+
+  var triangles = mesh.triangles.filter(triangle => spans_a_level(mesh.spots, triangle, levels))
+  triangles.sort_by_int(triangle => -lowest(mesh.spots, triangle))
+  prove every t in triangles { mesh.triangles.has(t) }
+  prove every t in triangles { lowest(mesh.spots, t) == least(mesh.spots, t) }
+  triangles
+}
+
+// Takes up the triangles that begin below the level, and drops those that end below it.
+fn advance(spots: [Spot], edit waiting: List<Triangle>, edit crossed: List<Triangle>, level: Int) {
+  proved require is_lowest_last(spots, waiting)
+  claim is_lowest_last(spots, waiting)
+  claim every t: Triangle {
+    waiting.has(t) == ((old waiting).has(t) and least(spots, t) >= level)
+  }
+
+  claim every t: Triangle {
+    crossed.has(t)
+      == (((old crossed).has(t) or ((old waiting).has(t) and least(spots, t) < level))
+        and greatest(spots, t) >= level)
+  }
+
+  while waiting.last() is some(triangle) and lowest(spots, triangle) < level {
+    crossed.push(triangle)
+    _ = waiting.pop()
+  }
+
+  crossed.retain(triangle => highest(spots, triangle) >= level)
+}
+
+fn contour_at(surface: Surface, crossed: [Triangle], level: Micrometres) -> Contour {
+  proved require every t: Triangle {
+    crossed.has(t) == (surface.mesh.triangles.has(t) and spans(surface.mesh.spots, t, level))
+  }
+
+  claim result.level == level and result.is_true_to(surface.mesh)
+
+  spots = surface.mesh.spots
+  segments = crossed.map(triangle => segment_across(spots, triangle, level))
+  along_rim = surface.rim.filter_map(edge => part_above(spots, edge, level))
+  Contour {
+    level,
+    lines: to_lines(spots, segments, level),
+    outline: to_lines(spots, segments + along_rim, level),
   }
 }
 
@@ -47,6 +140,8 @@ pub fn rim_lines(surface: Surface) -> List<Line> {
 }
 
 fn lowest(spots: [Spot], triangle: Triangle) -> Int {
+  claim result == least(spots, triangle)
+
   min(spots[triangle.a].depth, min(spots[triangle.b].depth, spots[triangle.c].depth))
 }
 
@@ -55,6 +150,10 @@ fn highest(spots: [Spot], triangle: Triangle) -> Int {
 }
 
 fn spans_a_level(spots: [Spot], triangle: Triangle, levels: [Micrometres]) -> Bool {
+  claim if is_increasing(levels) and not result {
+    every level in levels { not spans(spots, triangle, level) }
+  }
+
   (low, high) = (lowest(spots, triangle), highest(spots, triangle))
   levels.get(levels.partition_point(level => level <= low)) is some(next) and next <= high
 }
@@ -63,7 +162,11 @@ fn spans_a_level(spots: [Spot], triangle: Triangle, levels: [Micrometres]) -> Bo
 type Node = corner(Int) | crossing(below: Int, above: Int)
 data Segment { from: Node, to: Node }
 
-fn segment_across(spots: [Spot], triangle: Triangle, level: Int) -> Segment {
+fn segment_across(spots: [Spot], triangle: Triangle, level: Micrometres) -> Segment {
+  claim every piece: Piece {
+    runs_across(spots, triangle, level, piece) == joins(spots, result, level, piece)
+  }
+
   for side in 0..3 {
     Triangle { a, b, c } = triangle.from_side(side)
     if spots[a].depth >= level and spots[b].depth < level {
@@ -87,11 +190,51 @@ fn part_above(spots: [Spot], edge: Edge, level: Int) -> Segment? {
 
 // A summit that only touches the level gives a line of no length, which is left out.
 fn to_lines(spots: [Spot], segments: [Segment], level: Micrometres) -> List<Line> {
-  chains(segments).filter_map(chain => {
-    var line = chain.map(node => position_of(spots, node, level))
-    line.dedup()
-    if line.size > 1 { line } else { none }
-  })
+  claim every piece: Piece {
+    has_piece(result, piece)
+      == (piece.from != piece.to and any s in segments { joins(spots, s, level, piece) })
+  }
+
+  joined = chains(segments)
+  var lines = List<Line>()
+  for at, chain in joined {
+    invariant every piece: Piece {
+      has_piece(lines, piece)
+        == (piece.from != piece.to
+          and any done in joined[..at] { passes(spots, done, level, piece) })
+    }
+
+    line = line_along(spots, chain, level)
+    if line.size > 1 { lines.push(line) }
+  }
+
+  lines
+}
+
+// A position that repeats the one before it is left out.
+fn line_along(spots: [Spot], chain: [Node], level: Micrometres) -> Line {
+  claim every piece: Piece {
+    has_step(result, piece) == (piece.from != piece.to and passes(spots, chain, level, piece))
+  }
+
+  var line = List<Position>()
+  for at, node in chain {
+    invariant (at == 0) == line.is_empty()
+    invariant if at > 0 {
+      every p: Position {
+        (line[line.size - 1] == p) == (place_of(spots, chain[at - 1], level) == p)
+      }
+    }
+
+    invariant every piece: Piece {
+      has_step(line, piece) == (piece.from != piece.to and passes(spots, chain[..at], level, piece))
+    }
+
+    position = position_of(spots, node, level)
+    if line.last() != position { line.push(position) }
+  }
+
+  line
 }
 
 // Joins segments end to end, using each once. Several may start at one node, where the rim touches
@@ -156,6 +299,8 @@ fn follow(edit onward: Map<Node, List<Node>>, start: Node) -> List<Node> {
 }
 
 fn position_of(spots: [Spot], node: Node, level: Micrometres) -> Position {
+  claim identical(result, place_of(spots, node, level))
+
   match node {
     :corner(corner) => on_plane(spots[corner])
     :crossing(below, above) => level_point(spots[below], spots[above], level)

@@ -65,6 +65,9 @@ pub fn write<E>(title: Str, face: Face, surface: Surface, relief: Relief, add: f
 
   claim if succeeds { draw_contour.calls.size == relief.levels.size }
 
+  // Each contour runs where the rock is at its depth, all the way, and nowhere else.
+  claim before draw_contour(contour, _, _) { contour.is_true_to(surface.mesh) }
+
   rim = contours.rim_lines(surface)
   sheet = Sheet.around(rim)
   (width, height) = (pixels(sheet.size.x), pixels(sheet.size.y))
