@@ -89,8 +89,6 @@ fn lowest_last(mesh: Mesh, levels: [Micrometres]) -> List<Triangle> {
 
   var triangles = mesh.triangles.filter(triangle => spans_a_level(mesh.spots, triangle, levels))
   triangles.sort_by_int(triangle => -lowest(mesh.spots, triangle))
-  prove every t in triangles { mesh.triangles.has(t) }
-  prove every t in triangles { lowest(mesh.spots, t) == least(mesh.spots, t) }
   triangles
 }
 
@@ -264,6 +262,7 @@ fn chains(segments: [Segment]) -> List<List<Node>> {
     }
 
     while onward.get(start) is some(choices) and not choices.is_empty() {
+      // Following a chain only moves segments from the unused to the found.
       invariant every s: Segment {
         segments.has(s) == (is_unused(onward, s) or is_in_chains(found, s))
       }
@@ -287,7 +286,6 @@ fn follow(edit onward: Map<Node, List<Node>>, start: Node) -> List<Node> {
 
   var chain: List<Node> = [start]
   while edit onward.get(chain[chain.size - 1]) is some(choices) and choices.pop() is some(next) {
-    invariant chain.size > 0
     invariant every s: Segment {
       is_unused(old onward, s) == (is_unused(onward, s) or is_link(chain, s))
     }

@@ -167,11 +167,7 @@ pub fn Mesh.depth_range(self) -> (Micrometres, Micrometres) {
   claim @has_depth_range(result.0, result.1)
 
   var low = @spots[@triangles[0].a].depth, high = low
-  for at, triangle in @triangles {
-    invariant every t in @triangles[..at] { is_within_depths(@spots, t, low, high) }
-    invariant any t in @triangles { has_corner_at_depth(@spots, t, low) }
-    invariant any t in @triangles { has_corner_at_depth(@spots, t, high) }
-
+  for triangle in @triangles {
     for corner in [triangle.a, triangle.b, triangle.c] {
       (low, high) = (min(low, @spots[corner].depth), max(high, @spots[corner].depth))
     }

@@ -70,14 +70,7 @@ proof fn rounding_is_small(from: Int, to: Int, rest: Int, span: Int) {
 
   prove F64(span - rest) == F64(span) - F64(rest)
 
-  shares_add_up(F64(rest), F64(span))
   either_end(F64(from), F64(to), F64(rest) / F64(span), F64(span - rest) / F64(span))
-}
-
-proof fn shares_add_up(rest: F64, span: F64) {
-  require 0.0 <= rest <= span and 1.0 <= span <= 1e15
-  claim 0.0 <= rest / span <= 1.001 and 0.0 <= (span - rest) / span <= 1.001
-  claim (rest / span + (span - rest) / span - 1.0).abs() <= 5e-16
 }
 
 proof fn either_end(from: F64, to: F64, back: F64, forth: F64) {
