@@ -2,7 +2,7 @@
 
 ## Open questions about the spec
 - **What is "the stated tolerance"?** The spec gives no number. The program states 0.01 mm, which is far finer than a scanner measures.
-- **Which side of the plane is the open air?** Points alone don't say, and the wrong side mirrors the map and swaps bulges with hollows. `--facing` settles it. Without that, it's the side that the origin is on, since a scanner stands at the origin of its own coordinates. If the origin is over 10 km away, or no further from the plane than the rock's own relief, it's the upper side, and the program warns that it guessed.
+- **Which side of the plane is the open air?** Points alone don't say, and the wrong side mirrors the map and swaps bulges with hollows. `--facing` settles it. Without that, it's the side that the origin is on, since a scanner stands at the origin of its own coordinates. If the origin is over 10 km away, or no further from the plane than the rock's own relief or a millimetre, it's the upper side, and the program warns that it guessed.
 - **What is a point file?** It's taken to be text, with east, north and up on each line, in metres unless `--units` says otherwise.
 
 ## Rules that must always hold

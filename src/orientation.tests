@@ -56,3 +56,28 @@ test "a rough bearing overrules the origin" {
 test "a bearing along the face is refused" {
   expect outside(Point.zero(), each(86.0, 90.0, 274.0)) fails BearingAlongFace {}
 }
+
+test "a bearing just over 5 degrees from the face's line is enough" {
+  expect outside(Point.zero(), each(95.1, 264.9)) == (upper, :given_bearing)
+  expect outside(Point.zero(), each(94.9, 265.1)) fails BearingAlongFace {}
+}
+
+test "the origin counts as the scanner out to 10 km, in any unit" {
+  unit = each(Unit.all)
+  (kilometres, evidence) = each((9.99, Evidence.scanner_at_origin), (10.01, Evidence.guess))
+  centre = upper * (kilometres * 1e9 / unit.micrometres)
+  expect find_outside(Plane { centre, normal: upper }, [centre], unit, none).evidence == evidence
+}
+
+test "an origin within a millimetre of a smooth wall says nothing, in any unit" {
+  unit = each(Unit.all)
+  (millimetres, evidence) = each((1.1, Evidence.scanner_at_origin), (0.9, Evidence.guess))
+  centre = upper * (millimetres * 1e3 / unit.micrometres)
+  expect find_outside(Plane { centre, normal: upper }, [centre], unit, none).evidence == evidence
+}
+
+test "a bearing is named for the nearest of eight compass points" {
+  off = each(-22.0, 0.0, 22.0)
+  expect List.filled_by(9, i => "{compass_point(F64(i) * 45.0 + off)}").join(" ")
+    == "N NE E SE S SW W NW N"
+}

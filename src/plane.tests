@@ -45,3 +45,20 @@ test "too few points, or points on one line, have no plane" {
   step = each(Point.zero(), vec3(0.0, 0.0, 1.0), vec3(0.1, 0.2, 0.3), vec3(1e6, 3e6, -7e6))
   expect fit(List.filled_by(9, i => vec3(5.0, 6.0, 7.0) + step * F64(i)), :m) fails :on_one_line
 }
+
+// Width and length are measured from the middle.
+test "a strip is a line if it's under a micrometre wide, or a millionth of its length" {
+  unit = each(Unit.all)
+  (length, least_width) = each((1e3, 1.0), (1e9, 1e3))
+  for share in [0.9, 1.1] {
+    strip = [(-1.0, -1.0), (1.0, -1.0), (1.0, 1.0), (-1.0, 1.0)].map(((x, z)) => {
+      vec3(x * length, 0.0, z * least_width * share) / unit.micrometres
+    })
+
+    if share < 1.0 {
+      expect fit(strip, unit) fails :on_one_line
+    } else {
+      expect fit(strip, unit).normal.y.abs() == 1.0
+    }
+  }
+}
