@@ -32,3 +32,10 @@ test "a label stays on its line after a corner" {
   add_along(edit labels, [vec2(0.0, 0.0), vec2(30.0, 0.0), vec2(30.0, 600.0)], 5, _ => true)
   expect labels.size == 3 and labels.all(label => label.at.x == 30.0 or label.at.y == 0.0)
 }
+
+test "a label leans the way that its line does" {
+  var labels = List<Label>()
+  (drop, angle) = each((-300.0, -45.0), (300.0, 45.0))
+  add_along(edit labels, [vec2(0.0, 0.0), vec2(300.0, drop)], 5, _ => true)
+  expect labels.size == 2 and labels.all(label => label.angle.is_near(angle, 1e-9))
+}

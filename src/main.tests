@@ -167,6 +167,34 @@ test "the map has the contours, a scale bar, and the strike and dip" with scenar
   })
 }
 
+test "the page holds the scale bar and the north mark, with their captions in place"
+    with scenarios {
+  with_scan(pyramid, () => {
+    map = run_command("face.xyz 100").stdout
+    expect map.contains(`width="1000" height="1150" viewBox="0 0 1000 1150"`)
+    expect map.contains(`<text y="-42" text-anchor="middle">N</text>`)
+    expect map.contains("""
+      <g id="scale-bar" transform="translate(50 1080)">
+      <text y="-10">Along the plane</text>
+      <rect width="225" height="8" fill="white" stroke="#33302b"/>
+      <rect width="112.5" height="8"/>
+      <text y="32" text-anchor="middle">0</text>
+      <text x="225" y="32" text-anchor="middle">500 mm</text>
+      """)
+  })
+}
+
+// From -50 to +200 mm, the index contours are every 50 mm, or at the finer interval every 40 mm.
+test "every contour is inked, and the index contours more heavily" with scenarios {
+  (interval, index, plain) = each((10, 6, 20), (2, 7, 119))
+  with_scan(pyramid, () => {
+    map = run_command("face.xyz {interval}").stdout
+    inked = `fill="none" stroke="#33302b" stroke-width=`
+    expect map.count("{inked}\"1.1\"") == index
+    expect map.count("{inked}\"{if plain > 60 { 0.15 } else { 0.45 }}\"") == plain
+  })
+}
+
 test "--max-gap leaves out a stray point, and may leave nothing" with scenarios {
   with_scan("{pyramid}9 10 1\n", () => {
     expect run_command("face.xyz 100").stderr.contains("5 triangles on 6 of the 6 points")
