@@ -125,6 +125,14 @@ fn is_same_file(first: Path?, second: Path?) -> Bool {
 }
 
 fn save_mesh(path: Path, mesh: Mesh, frame: Frame, scanned: Scan) {
+  // The file gets the mesh's own triangles, and the vertices that were turned back and checked.
+  claim before obj.write(written, triangles, _, _) {
+    triangles == mesh.triangles
+      and last obj.turn_back(_, spots, _) returned checked
+      and spots == mesh.spots
+      and identical(written, checked)
+  }
+
   vertices = obj.turn_back(frame, mesh.spots, scanned)
   io.save_or_print(path, add => obj.write(vertices, mesh.triangles, scanned.unit, add)) catch e {
     fail Failure.write_failed("can't write the mesh: {e}")

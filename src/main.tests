@@ -1,7 +1,9 @@
 // These tests run the real main on a simulated machine.
 import file_details
 import vectors { Vec2, vec2 }
-import server/scenarios { CommandResult, main_host, read_file, run_command, write_file }
+import server/scenarios {
+  CommandResult, check_all_or_nothing, main_host, read_file, run_command, write_file,
+}
 import ./made_up_rock { Rock, columns, rows }
 import ./printed_map { Pixel, PrintedMap, distance_to_lines, number, read_map, redness }
 
@@ -118,6 +120,23 @@ test "an output that can't be written is reported" with scenarios {
       == refusal(3, "can't write the mesh: \"no/face.obj\": no such file or folder")
     expect run_command("face.xyz 100 -o no/face.svg")
       == refusal(3, "can't write the map: \"no/face.svg\": no such file or folder")
+  })
+}
+
+test "a save that's cut short leaves the earlier file whole" with scenarios {
+  option = each("--out", "--mesh")
+  with_scan(pyramid, () => {
+    write_file("saved", "from an earlier run")
+    check_all_or_nothing("face.xyz 100 {option} saved")
+  })
+}
+
+test "the mesh is saved even if the map can't be, but not the other way round" with scenarios {
+  with_scan(pyramid, () => {
+    expect run_command("face.xyz 100 --mesh no/face.obj -o face.svg").exit_code == 3
+    expect read_file("face.svg") is none
+    expect run_command("face.xyz 100 --mesh face.obj -o no/face.svg").exit_code == 3
+    expect read_file("face.obj") is not none
   })
 }
 
