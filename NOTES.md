@@ -6,12 +6,12 @@
 - **What is a point file?** It's taken to be text, with east, north and up on each line, in metres unless `--units` says otherwise.
 
 ## Rules that must always hold
-1. Every triangle has three different corners, and each is one of my points.
+1. Every triangle has three different corners, and each is one of my points. It has some area, and its corners run counterclockwise as seen from the open air.
 2. No two triangles overlap on the map.
-3. Every contour level is a whole multiple of my interval. The levels are listed in increasing order, and none is repeated or missed.
+3. Every contour level is a whole multiple of my interval. The levels are listed in increasing order, and none within the rock's depths is repeated or missed.
 4. Every vertex, turned back into my coordinates, is within 0.01 mm of the point that I scanned, so that point lies on its triangles within 0.01 mm.
 5. A contour runs where the rock is at that depth, and nowhere else.
-6. The map shows the face as I see it when I stand before it, with bulges as bulges, and with its true strike and dip.
+6. The map shows the face as I see it when I stand before it, with bulges as bulges, and with its true scale, strike and dip.
 7. My scan is never overwritten.
 
 ## Other rules
@@ -22,7 +22,6 @@
 - When the side is guessed, the map says so too. An exactly upright plane is then seen from the south, or else from the east.
 - `--facing` is refused if it's within 5° of running along the face.
 - Of several points at the same place on the map, to the micrometre, only the outermost is a vertex. The mesh file still lists them all. Rock that folds behind itself is otherwise drawn as one sheet.
-- In the mesh file, corners run counterclockwise as seen from the open air.
 - A vertex that's exactly at a level counts as above it. A level that only touches a summit, or the deepest point, is listed but has no line.
 - The interval and `--max-gap` are more than 0, with at most three decimal places. There's no limit on the number of levels, so a tiny interval gives a huge map, or runs out of memory.
 - A line that isn't a point, including one with `nan` or with decimal commas, stops the run, and its number is given. So does a coordinate over 100,000 km, which is too large to hold to the micrometre.
