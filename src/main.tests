@@ -380,41 +380,48 @@ test "the scale bar measures the rock, across and up" with scenarios {
 // The plane's own cream is a little more red than blue.
 const cream = "#f8f5e9"
 
+fn expect_true_tints(rock: Rock, map: PrintedMap) {
+  (low, high) = (F64(rock.depths().min() else 0), F64(rock.depths().max() else 0))
+  key_scale = map.swatches[0].width / (high - low)
+
+  // The key runs from the deepest hollow to the furthest bulge, and its numbers are in place.
+  [hollow, _, bulge, ..] = map.key_texts else panic("the key has a heading")
+  expect hollow.text == "Hollow" and hollow.x == 0.0
+  expect bulge.text == "Bulge" and bulge.x == map.swatches[0].width
+  (left, right) = (map.key_color_at(hollow.x), map.key_color_at(bulge.x - 1.0))
+  expect redness(left) < redness(cream) < redness(right)
+
+  // The larger extreme sets the scale, and gets a strong tint.
+  expect if high > -low { redness(right) > 120 } else { redness(left) < -70 }
+  expect map.key_texts.size >= 5
+  for mark in map.key_texts[3..] {
+    expect mark.x.is_near((number(mark.text) / rock.step_mm() - low) * key_scale, 0.01)
+  }
+
+  for i in 1..map.swatches.size {
+    expect redness(map.swatches[i - 1].color) <= redness(map.swatches[i].color)
+  }
+
+  for i in 0..9 * columns * rows {
+    at = vec2(F64(i % (3 * columns)) + 0.41, F64(i / (3 * columns)) + 0.57) / 3.0
+    depth = rock.depth_at(at)
+    if map.levels.any(level => depth.is_near(level.depth / rock.step_mm(), 0.01)) { continue }
+
+    color = map.color_at(on_page(map, at))
+    expect (redness(color) > redness(cream)) == (depth > 0.0)
+    expect color == map.key_color_at((depth - low) * key_scale)
+  }
+}
+
 test "bulges are rust and hollows are blue, as the key says" (seed: u32) with scenarios {
   rock = Rock.new(seed, 135, 8, 1_000.0)
-  with_scan("", () => {
-    map = read_map(draw(rock))
-    (low, high) = (F64(rock.depths().min() else 0), F64(rock.depths().max() else 0))
-    key_scale = map.swatches[0].width / (high - low)
+  with_scan("", () => expect_true_tints(rock, read_map(draw(rock))))
+}
 
-    // The key runs from the deepest hollow to the furthest bulge, and its numbers are in place.
-    [hollow, _, bulge, ..] = map.key_texts else panic("the key has a heading")
-    expect hollow.text == "Hollow" and hollow.x == 0.0
-    expect bulge.text == "Bulge" and bulge.x == map.swatches[0].width
-    (left, right) = (map.key_color_at(hollow.x), map.key_color_at(bulge.x - 1.0))
-    expect redness(left) < redness(cream) < redness(right)
-
-    // The larger extreme sets the scale, and gets a strong tint.
-    expect if high > -low { redness(right) > 120 } else { redness(left) < -70 }
-    expect map.key_texts.size >= 5
-    for mark in map.key_texts[3..] {
-      expect mark.x.is_near((number(mark.text) / rock.step_mm() - low) * key_scale, 0.01)
-    }
-
-    for i in 1..map.swatches.size {
-      expect redness(map.swatches[i - 1].color) <= redness(map.swatches[i].color)
-    }
-
-    for i in 0..9 * columns * rows {
-      at = vec2(F64(i % (3 * columns)) + 0.41, F64(i / (3 * columns)) + 0.57) / 3.0
-      depth = rock.depth_at(at)
-      if map.levels.any(level => depth.is_near(level.depth / rock.step_mm(), 0.01)) { continue }
-
-      color = map.color_at(on_page(map, at))
-      expect (redness(color) > redness(cream)) == (depth > 0.0)
-      expect color == map.key_color_at((depth - low) * key_scale)
-    }
-  })
+test "a bulge with a flat top has the tint at the very end of the key" with scenarios {
+  rock = Rock.new(955761152, 135, 8, 1_000.0)
+  expect rock.depths().count(depth => depth == rock.depths().max()) >= 4
+  with_scan("", () => expect_true_tints(rock, read_map(draw(rock))))
 }
 
 test "each label sits on a contour of the depth that it gives" (seed: u32) with scenarios {

@@ -118,8 +118,9 @@ pub fn PrintedMap.color_at(self, at: Pixel) -> Text {
   @paints.last_where(paint => winding(at, paint.outline) != 0)?.color else "white"
 }
 
+// A swatch includes its right end, which the file gives to a hundredth of a pixel.
 pub fn PrintedMap.key_color_at(self, x: F64) -> Text {
-  @swatches.last_where(swatch => swatch.from <= x < swatch.from + swatch.width)?.color else "white"
+  @swatches.last_where(swatch => 0.0 <= x - swatch.from <= swatch.width + 0.01)?.color else "white"
 }
 
 // SVG fills the ground that a path winds around.
