@@ -51,3 +51,7 @@ expect_text err 'standard output and --mesh are the same file'
 # Pipes still work at both ends.
 cat face.xyz | "$PROGRAM" /dev/stdin 100 2> err | cat > out
 expect_text out '</svg>'
+
+# So does a pipe that's named by its descriptor, as `<(gunzip < face.xyz.gz)` is.
+cat face.xyz | expect_exit 0 "$PROGRAM" /dev/fd/3 100 -o face.svg 3<&0
+expect_text face.svg '</svg>'
