@@ -116,10 +116,14 @@ fn is_redirected_to(path: Path) -> Bool {
   }
 }
 
-// `is_within` covers names that don't exist yet, and `is_same_file` covers hard links.
+// Names that don't exist yet are compared by their full paths. Nothing else is, since a pipe such
+// as /dev/fd/63 has no full path.
 fn is_same_file(first: Path?, second: Path?) -> Bool {
   (some(a), some(b)) = (first, second) else return false
-  (io.is_same_file(a, b) or (io.is_within(a, b) and io.is_within(b, a))) catch e {
+  {
+    io.is_same_file(a, b)
+      or (io.stat(a) is none and io.stat(b) is none and io.is_within(a, b) and io.is_within(b, a))
+  } catch e {
     fail Failure.cannot_start("{e}")
   }
 }
