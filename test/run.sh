@@ -55,3 +55,7 @@ expect_text out '</svg>'
 # So does a pipe that's named by its descriptor, as `<(gunzip < face.xyz.gz)` is.
 cat face.xyz | expect_exit 0 "$PROGRAM" /dev/fd/3 100 -o face.svg 3<&0
 expect_text face.svg '</svg>'
+
+# The map and the mesh don't go down one pipe.
+expect_exit 2 bash -o pipefail -c '"$PROGRAM" face.xyz 100 --mesh /dev/stdout | cat'
+expect_text err 'standard output and --mesh are the same file'
