@@ -58,8 +58,34 @@ def check_separate_files():
     expect_none([command for command in commands if run(command) != expected], commands)
 
 
+def check_shared_output():
+    """However the map and the mesh come to share a file or a pipe, neither is written."""
+    standard_output = ["/dev/stdout", "/dev/fd/1", "/dev/fd/3"]
+    commands = [
+        f"relief scan 100 {map} --mesh {mesh} {sink}"
+        for sink, names in [
+            ("> map 3>&1", [*standard_output, "map", "map-link"]),
+            (">> map 3>&1", [*standard_output, "map", "map-link"]),
+            ("3>&1 | cat > map", standard_output),
+            ("> >(cat > map) 3>&1", standard_output),
+        ]
+        for map in ["", *(f"-o {name}" for name in names)]
+        for mesh in names
+    ]
+
+    def is_refused(command):
+        code, message, files = run(command)
+        return code == 2 and "are the same file" in message and files == {"scan": SCAN, "map": ""}
+
+    expect_none([command for command in commands if not is_refused(command)], commands)
+
+    # Both can still be thrown away.
+    assert run("relief scan 100 --mesh /dev/null > /dev/null")[0] == 0
+
+
 def expect_none(wrong, commands):
     assert not wrong, f"{len(wrong)} of {len(commands)} commands went wrong, such as: {wrong[0]}"
 
 
 check_separate_files()
+check_shared_output()
