@@ -26,5 +26,5 @@
 - The interval and `--max-gap` are more than 0, with at most three decimal places. There's no limit on the number of levels, so a tiny interval gives a huge map, or runs out of memory.
 - A line that isn't a point, including one with `nan` or with decimal commas, stops the run, and its number is given. So does a coordinate over 100,000 km, which is too large to hold to the micrometre.
 - Fewer than three points are refused, and so are points on one line: those whose width is under a micrometre, or under a millionth of their length.
-- The map and the mesh can't go to the same file. Each is saved whole or not at all, and the mesh goes first. If one name is a link to the other, which doesn't exist yet, the mesh is saved and the map is refused.
+- The map and the mesh can't go to the same file or pipe. Each is saved whole or not at all, and the mesh goes first. If one name is a link to the other, which doesn't exist yet, the mesh is saved and the map is refused.
 - The map isn't printed if standard output is redirected to the scan or to the mesh's file. But `> SCAN` has the shell empty the scan before the program starts, which it can't prevent.

@@ -92,7 +92,7 @@ fn refuse_overwriting(options: Options) {
     fail Failure.cannot_start("--mesh would overwrite the point file")
   }
 
-  if out is none and is_redirected_to(points) {
+  if out is none and shared_kind(points, "/dev/stdout") == :file {
     fail Failure.cannot_start("standard output is the point file")
   }
 
@@ -104,14 +104,21 @@ fn refuse_shared_output(out: Path?, mesh: Path?) {
     fail Failure.cannot_start("--out and --mesh are the same file")
   }
 
-  if out is none and mesh is some(path) and is_redirected_to(path) {
+  // A terminal or /dev/null can take both, since nothing reads them back.
+  if out is none
+      and mesh is some(path)
+      and shared_kind(path, "/dev/stdout") is some(kind)
+      and kind != :char_device {
     fail Failure.cannot_start("standard output and --mesh are the same file")
   }
 }
 
-// Whether standard output goes to this file, as it does after `> FILE` or `>> FILE`.
-fn is_redirected_to(path: Path) -> Bool {
-  (io.stat(path)?.kind == :file and io.is_same_file(path, "/dev/stdout")) catch e {
+// If a standard stream leads to the same place as the path, this is the kind of file that's there.
+fn shared_kind(path: Path, stream: Path) -> system.FileKind? {
+  {
+    stat = try io.stat(path)
+    if io.is_same_file(path, stream) { stat.kind } else { none }
+  } catch e {
     fail Failure.cannot_start("{e}")
   }
 }
