@@ -59,3 +59,7 @@ expect_text face.svg '</svg>'
 # The map and the mesh don't go down one pipe.
 expect_exit 2 bash -o pipefail -c '"$PROGRAM" face.xyz 100 --mesh /dev/stdout | cat'
 expect_text err 'standard output and --mesh are the same file'
+
+# Messages aren't added to the scan, not even the refusal.
+expect_exit 2 sh -c '"$PROGRAM" face.xyz 100 >> face.xyz 2>&1'
+cmp face.xyz before.xyz
