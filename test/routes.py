@@ -83,9 +83,29 @@ def check_shared_output():
     assert run("relief scan 100 --mesh /dev/null > /dev/null")[0] == 0
 
 
+def check_scan_is_kept():
+    """Whichever output leads to the scan, and whatever would go there, the scan stays as it was."""
+    outputs = ["-o {}", "--mesh {}", ">> {}", "1<> {}", "2>> {}", "2<> {}", "&>> {}"]
+    outputs += ["-o /dev/stdout >> {}", "--mesh /dev/stderr 2>> {}", "--mesh /dev/fd/3 3>> {}"]
+    commands = [
+        f"ln scan hard; {scan} 100 {options} {output.format(name)}"
+        for scan in ["relief scan", "relief scan-link", "< scan relief /dev/stdin"]
+        for options in ["", "--max-gap 1", "--facing 90"]  # The last two are refused anyway.
+        for output in outputs
+        for name in ["scan", "scan-link", "hard"]
+    ]
+
+    def is_refused(command):
+        code, _, files = run(command)
+        return code == 2 and files == {"scan": SCAN, "hard": SCAN}
+
+    expect_none([command for command in commands if not is_refused(command)], commands)
+
+
 def expect_none(wrong, commands):
     assert not wrong, f"{len(wrong)} of {len(commands)} commands went wrong, such as: {wrong[0]}"
 
 
 check_separate_files()
 check_shared_output()
+check_scan_is_kept()
