@@ -27,4 +27,4 @@
 - A line that isn't a point, including one with `nan` or with decimal commas, stops the run, and its number is given. So does a coordinate over 100,000 km, which is too large to hold to the micrometre.
 - Fewer than three points are refused, and so are points on one line: those whose width is under a micrometre, or under a millionth of their length.
 - The map and the mesh can't go to the same file or pipe. Each is saved whole or not at all, and the mesh goes first. If one name is a link to the other, which doesn't exist yet, the mesh is saved and the map is refused.
-- The map isn't printed if standard output is redirected to the scan or to the mesh's file. But `> SCAN` has the shell empty the scan before the program starts, which it can't prevent.
+- The map isn't printed if standard output is redirected to the scan or to the mesh's file. If standard error is redirected to the scan, the run ends with exit code 2 and no message, unless the command line itself can't be read. But `> SCAN` has the shell empty the scan before the program starts, which it can't prevent.

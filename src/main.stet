@@ -38,8 +38,9 @@ Options is cli.Cli {
 claim never uses files except [files.read, io.save_or_print]
 claim never uses io.save_or_print except [run]
 
-// The ways that a run can fail. Each one holds the message for the user.
-type Failure = bad_scan(Text) | cannot_start(Text) | write_failed(Text)
+// The ways that a run can fail. Each one holds the message for the user, unless printing it would
+// damage the scan.
+type Failure = bad_scan(Text) | cannot_start(Text) | write_failed(Text) | stderr_is_scan
 
 fn read_scan(path: Path, unit: scan.Unit) -> Scan {
   var scanned = Scan.new(unit)
@@ -84,6 +85,10 @@ fn find_surface(scanned: Scan, frame: Frame, max_gap: Length?) -> Surface {
 
 fn refuse_overwriting(options: Options) {
   (points, out, mesh) = (options.points.path(), options.out?.path(), options.mesh?.path())
+
+  // This goes first, since any other refusal would be printed into the scan.
+  if shared_kind(points, "/dev/stderr") == :file { fail Failure.stderr_is_scan }
+
   if is_same_file(out, points) {
     fail Failure.cannot_start("--out would overwrite the point file")
   }
@@ -212,6 +217,7 @@ fn main() -> u8 {
       :bad_scan(message) => report_error(1, message)
       :cannot_start(message) => report_error(2, message)
       :write_failed(message) => report_error(3, message)
+      :stderr_is_scan => 2
     }
   }
 
