@@ -63,3 +63,14 @@ expect_text err 'standard output and --mesh are the same file'
 # Messages aren't added to the scan, not even the refusal.
 expect_exit 2 sh -c '"$PROGRAM" face.xyz 100 >> face.xyz 2>&1'
 cmp face.xyz before.xyz
+
+# Nor is the scan lost to a link that's made during the run. The mesh is too large for its pipe, so
+# the program waits there until the link is in place.
+awk 'BEGIN { for (i = 0; i < 40000; i++) print i % 200, 10, int(i / 200) }' > wall.xyz
+cp wall.xyz before.xyz
+mkfifo pipe
+timeout 60 sh -c '{ ln -s wall.xyz late; cat > /dev/null; } < pipe' &
+expect_exit 2 "$PROGRAM" wall.xyz 100 --mesh pipe -o late
+wait
+expect_text err '--out would overwrite the point file'
+cmp wall.xyz before.xyz
