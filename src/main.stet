@@ -169,10 +169,20 @@ fn print_summary(face: Face, mesh: Mesh, relief: Relief) {
   io.print_error("depth: {depths}, with {relief.levels.size.with_noun("level", "levels")}")
 }
 
+// Whether the system has said that the name doesn't lead to the scan, by any link.
+spec fn was_told_apart(path: Path, options: Options) -> Bool {
+  io.is_same_file(path, options.points.path()) returned false
+}
+
 fn run(options: Options) {
-  // Nothing is saved under a name until the system has said that it isn't the scan, by any link.
+  // Nothing is saved under a name until the system has said that it isn't the scan. It has said so
+  // since the triangulation and any earlier save, as a link may have been made while they ran.
   claim before io.save_or_print(target, _) {
-    if target is some(path) { io.is_same_file(path, options.points.path()) returned false }
+    if target is some(path) {
+      was_told_apart(path, options)
+        and (after delaunay.triangulate returned _ { was_told_apart(path, options) })
+        and (after io.save_or_print returned _ { was_told_apart(path, options) })
+    }
   }
 
   claim before io.reader(path) { path == options.points.path() }
