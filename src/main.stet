@@ -101,10 +101,6 @@ fn refuse_overwriting(options: Options) {
     fail Failure.cannot_start("standard output is the point file")
   }
 
-  refuse_shared_output(out, mesh)
-}
-
-fn refuse_shared_output(out: Path?, mesh: Path?) {
   if is_same_file(out, mesh) {
     fail Failure.cannot_start("--out and --mesh are the same file")
   }
@@ -197,11 +193,12 @@ fn run(options: Options) {
   surface = find_surface(scanned, frame, options.max_gap)
 
   relief = Relief.of(surface, options.interval.units)
+
+  // Names may lead elsewhere by now, and a link to the mesh's name does once the mesh exists.
+  refuse_overwriting(options)
   if options.mesh is some(file) {
     save_mesh(file.path(), surface.mesh, frame, scanned)
-
-    // A link to the mesh's name leads to it only now that it exists.
-    refuse_shared_output(options.out?.path(), file.path())
+    refuse_overwriting(options)
   }
 
   name = options.points.text()
