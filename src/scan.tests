@@ -14,6 +14,11 @@ test "comments, blank lines and one header are skipped" {
   expect read_text("{start}1 2 3") == [vectors.vec3(1.0, 2.0, 3.0)]
 }
 
+test "a further column may hold a comma or a semicolon, and its name a number" {
+  text = each("1 2 3 255,0,0", "1,2,3,bolt; rusty", "X,Y,Z,Return 1\n1,2,3,0")
+  expect read_text(text) == [vectors.vec3(1.0, 2.0, 3.0)]
+}
+
 test "a line that isn't a point is refused by its number" {
   line = each("1 2", "1 2 x", "x y z", "7", "1,,2,3", "1,5 2,5 3,5", "1,5;2,5;3,5")
   expect read_text("# scan\n1 2 3\n{line}") fails BadLine { number: 3, problem: :not_a_point }
