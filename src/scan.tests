@@ -19,6 +19,26 @@ test "a further column may hold a comma or a semicolon, and its name a number" {
   expect read_text(text) == [vectors.vec3(1.0, 2.0, 3.0)]
 }
 
+// The pieces that further columns are made of.
+table Scrap | text: Str {
+  space     | " "
+  tab       | "\t"
+  comma     | ","
+  semicolon | ";"
+  whole     | "255"
+  fraction  | "-0.5"
+  word      | "bolt"
+  nan       | "nan"
+}
+
+test "whatever follows the third column is ignored, in a point or a header" (rest: List<Scrap>) {
+  separator = each(" ", "\t", ",", ", ", " , ", ";", "; ")
+  further = separator + rest.map(scrap => scrap.text).join("")
+  header = ["east", "north", "up"].join(separator) + further
+  point = ["1", "-2.5", "30"].join(separator) + further
+  expect read_text("{each("", header)}\n{point}") == [vectors.vec3(1.0, -2.5, 30.0)]
+}
+
 test "a line that isn't a point is refused by its number" {
   line = each("1 2", "1 2 x", "x y z", "7", "1,,2,3", "1,5 2,5 3,5", "1,5;2,5;3,5")
   expect read_text("# scan\n1 2 3\n{line}") fails BadLine { number: 3, problem: :not_a_point }
