@@ -50,12 +50,22 @@ pub fn Scan.add_line(edit self, line: [u8]) {
   @points.push(point)
 }
 
-// A line has just one kind of separator, so that "1,5 2,5 3,5", with its decimal commas, is refused
-// and isn't read as 1, 5 and 2.
+const separators = ascii_set(" \t,;")
+
+// Returns the first three columns. Further ones, such as intensity and color, are ignored.
+//
+// A line has just one kind of separator, which is the one after its first word. So "1,5 2,5 3,5",
+// with its decimal commas, is refused and isn't read as 1, 5 and 2.
 fn split_fields(line: [u8]) -> List<[u8]> {
-  if line.has(';') { return line.split(';').list() }
-  if line.has(',') { return line.split(',').list() }
-  line.words().list()
+  after_first_word = line[line.find_in(separators) else line.size..].trim_start()
+  var fields = match after_first_word.first() {
+    some(';') => line.split(';').list()
+    some(',') => line.split(',').list()
+    else => line.words().list()
+  }
+
+  fields.truncate(3)
+  fields
 }
 
 // A header names the columns, or gives the count of points, as in a .pts file.
@@ -67,8 +77,7 @@ fn is_header(fields: [[u8]]) -> Bool {
 
 fn starts_like_a_number(word: [u8]) -> Bool { word.first() is some('0'..='9' | '+' | '-' | '.') }
 
-// Further columns, such as intensity and color, are ignored.
 fn parse_point(fields: [[u8]]) -> Point? {
-  [east, north, up, ..] = fields else return none
+  [east, north, up] = fields else return none
   vectors.vec3(try east.trim().to_float(), try north.trim().to_float(), try up.trim().to_float())
 }
