@@ -44,6 +44,11 @@ test "a line that isn't a point is refused by its number" {
   expect read_text("# scan\n1 2 3\n{line}") fails BadLine { number: 3, problem: :not_a_point }
 }
 
+test "commas inside numbers aren't taken for separators, where commas also separate them" {
+  line = each("1,5, 2,5, 3,5", "512,345.1, 5,432,100.2, 1,800.0")
+  expect read_text(line) fails BadLine { number: 1, .. }
+}
+
 test "a damaged first point isn't taken for a header" {
   line = each("1 2", "x 2 3", "1,5 2,5 3,5", "1,5;2,5;3,5")
   expect read_text(line) fails BadLine { number: 1, problem: :not_a_point }
