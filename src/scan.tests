@@ -49,6 +49,38 @@ test "commas inside numbers aren't taken for separators, where commas also separ
   expect read_text(line) fails BadLine { number: 1, .. }
 }
 
+type Eighths = Int where -80_000_000 <= it <= 80_000_000
+type Style = plain | decimal_comma | thousands_commas
+
+fn written(eighths: Eighths, style: Style) -> Text {
+  size = eighths.abs()
+  whole = if style is :thousands_commas { (size / 8).with_commas() } else { "{size / 8}" }
+  mark = if style is :decimal_comma { "," } else { "." }
+  fraction = if size % 8 == 0 { "" } else { "{mark}{size % 8 * 125}" }
+  "{if eighths < 0 { "-" } else { "" }}{whole}{fraction}"
+}
+
+// A bare comma is left out, since "1,5,2,5,3,5" is also a good point with three further columns.
+test "a point is read as it was meant, unless its numbers hold commas, and then it's refused" (
+  east: Eighths,
+  north: Eighths,
+  up: Eighths,
+) {
+  style = each(Style.all)
+  numbers = [east, north, up].map(eighths => written(eighths, style))
+  line = numbers.join(each(" ", "\t", ";", "; ", ", ", ",\t", ",   ", " , ", " ,"))
+  if numbers.any(number => number.has(',')) {
+    expect read_text(line) fails BadLine { number: 1, .. }
+  } else {
+    expect read_text(line) == [vectors.vec3(F64(east), F64(north), F64(up)) / 8.0]
+  }
+}
+
+test "columns of a fixed width are read, even where a number fills its column" {
+  line = each("  1.5,200.0,  3.0,  7,  8", "  1.5,  200,  3.0,255", "1.5,200,3, 255, 0")
+  expect read_text(line) == [vectors.vec3(1.5, 200.0, 3.0)]
+}
+
 test "a damaged first point isn't taken for a header" {
   line = each("1 2", "x 2 3", "1,5 2,5 3,5", "1,5;2,5;3,5")
   expect read_text(line) fails BadLine { number: 1, problem: :not_a_point }
