@@ -24,7 +24,8 @@
 - Of several points at the same place on the map, to the micrometre, only the outermost is a vertex. The mesh file still lists them all. Rock that folds behind itself is otherwise drawn as one sheet.
 - A vertex that's exactly at a level counts as above it. A level that only touches a summit, or the deepest point, is listed but has no line.
 - The interval and `--max-gap` are more than 0, with at most three decimal places. There's no limit on the number of levels, so a tiny interval gives a huge map, or runs out of memory.
-- A line that isn't a point, including one with `nan` or with decimal commas, stops the run, and its number is given. So does a coordinate over 100,000 km, which is too large to hold to the micrometre.
+- A line that isn't a point, including one with `nan` or with commas inside its numbers, stops the run, and its number is given. So does a coordinate over 100,000 km, which is too large to hold to the micrometre.
+- A line's separator is the one after its first word. `1, 2, 3,255` is refused, since its last comma may be inside a number. `1,5,2,5,3,5`, with no spaces to tell by, is the point 1, 5, 2.
 - Fewer than three points are refused, and so are points on one line: those whose width is under a micrometre, or under a millionth of their length.
 - The map and the mesh can't go to the same file or pipe. Each is saved whole or not at all, and the mesh goes first. If one name is a link to the other, which doesn't exist yet, the mesh is saved and the map is refused.
 - The map isn't printed if standard output is redirected to the scan or to the mesh's file. If standard error is redirected to the scan, the run ends with exit code 2 and no message, unless the command line itself can't be read. But `> SCAN` has the shell empty the scan before the program starts, which it can't prevent.

@@ -16,6 +16,7 @@ const max_coordinate = 1e14
 
 pub table Problem | message: Str {
   not_a_point     | "expected three numbers: east, north and up"
+  commas_inside   | "a number seems to have a comma in it: write 1234.5, and not 1234,5 or 1,234.5"
   out_of_range    | "a coordinate must be a finite number within 100,000 km of the origin"
 }
 
@@ -43,6 +44,10 @@ pub fn Scan.add_line(edit self, line: [u8]) {
   }
 
   point = parse_point(fields) else fail BadLine { number: @lines_read, problem: :not_a_point }
+  if has_commas_inside(content) {
+    fail BadLine { number: @lines_read, problem: :commas_inside }
+  }
+
   if not point.is_finite() or point.max_abs_component() * @unit.micrometres > max_coordinate {
     fail BadLine { number: @lines_read, problem: :out_of_range }
   }
@@ -80,4 +85,25 @@ fn starts_like_a_number(word: [u8]) -> Bool { word.first() is some('0'..='9' | '
 fn parse_point(fields: [[u8]]) -> Point? {
   [east, north, up] = fields else return none
   vectors.vec3(try east.trim().to_float(), try north.trim().to_float(), try up.trim().to_float())
+}
+
+// Whether the line's first three words are numbers, and some hold a comma, as in "1,5, 2,5, 3,5".
+// Splitting that at its commas gives three numbers too, but the wrong ones.
+fn has_commas_inside(line: [u8]) -> Bool {
+  if not line.has(',') { return false }
+
+  words = line.words().map(word => word.trim_chars(",")).filter(word => not word.is_empty())
+  words.size >= 3
+    and words[..3].any(word => word.has(','))
+    and words[..3].all(is_number_in_any_style)
+}
+
+// It may have a decimal comma, or commas between its thousands.
+fn is_number_in_any_style(word: [u8]) -> Bool {
+  if word.replace(",", ".").to_float() is not none { return true }
+
+  groups = word.cut('.').0.split(',').list()
+  groups.size > 1
+    and groups[1..].all(group => group.size == 3)
+    and word.replace(",", "").to_float() is not none
 }
