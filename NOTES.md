@@ -2,8 +2,12 @@
 
 ## Open questions about the spec
 - **What is "the stated tolerance"?** The spec gives no number. The program states 0.01 mm, which is far finer than a scanner measures.
-- **Which side of the plane is the open air?** Points alone don't say, and the wrong side mirrors the map and swaps bulges with hollows. `--facing` settles it. Without that, it's the side that the origin is on, since a scanner stands at the origin of its own coordinates. If the origin is over 10 km away, or no further from the plane than the rock's own relief or a millimetre, it's the upper side, and the program warns that it guessed.
+- **Which side of the plane is the open air?** Points alone don't say, and the wrong side mirrors the map and swaps bulges with hollows. `--facing` settles it. Without that, it's the side that the origin is on, since a scanner stands at the origin of its own coordinates. If the origin is over 10 km away, or no further from the plane than the rock's own relief or a millimetre, it's the upper side, and the program warns that it guessed. There's no warning for a site grid whose origin is within 10 km and inside the hill, and that map comes out mirrored. Should `--facing` be required?
 - **What is a point file?** It's taken to be text, with east, north and up on each line, in metres unless `--units` says otherwise.
+- **Should the header be believed?** It's ignored. So a file headed `north,east,up` gives a mirrored map, one headed `id,x,y,z` gives nonsense, and a .pts file with fewer points than its count is mapped as it is, all with no warning. They could be refused, or the columns could be taken by name.
+- **Should stray points count in the fit?** They all do, even with `--max-gap`. One `0 0 0` for a missed return, among 400,000 points on a map grid, turns an upright wall's dip into 0.2°. Far points could be left out, or warned of.
+- **What should be drawn where rock folds behind itself?** Both layers go into one sheet, so a flake with scanned wall behind it becomes a thicket of false spikes, with no warning. Only the outer layer could be kept, given a distance within which one point hides another.
+- **Should the number of levels have a limit?** It has none. An interval of `0.05`, meant as metres, makes a 400 MB map of the example crag, and a tinier one can run out of memory.
 
 ## Rules that must always hold
 1. Every triangle has three different corners, and each is one of my points. It has some area, and its corners run counterclockwise as seen from the open air.
@@ -21,11 +25,11 @@
 - Strike follows the right-hand rule. Bearings are from the file's y axis, with no correction for declination. An overhang's dip is under 90° and points back into the hill.
 - When the side is guessed, the map says so too. An exactly upright plane is then seen from the south, or else from the east.
 - `--facing` is refused if it's within 5° of running along the face.
-- Of several points at the same place on the map, to the micrometre, only the outermost is a vertex. The mesh file still lists them all. Rock that folds behind itself is otherwise drawn as one sheet.
+- Of several points at the same place on the map, to the micrometre, only the outermost is a vertex. The mesh file still lists them all.
 - A vertex that's exactly at a level counts as above it. A level that only touches a summit, or the deepest point, is listed but has no line.
-- The interval and `--max-gap` are more than 0, with at most three decimal places. There's no limit on the number of levels, so a tiny interval gives a huge map, or runs out of memory.
+- The interval and `--max-gap` are more than 0, with at most three decimal places.
 - A line that isn't a point, including one with `nan` or with commas inside its numbers, stops the run, and its number is given. So does a coordinate over 100,000 km, which is too large to hold to the micrometre.
 - A line's separator is the one after its first word. `1, 2, 3,255` is refused, since its last comma may be inside a number. `1,5,2,5,3,5`, with no spaces to tell by, is the point 1, 5, 2.
 - Fewer than three points are refused, and so are points on one line: those whose width is under a micrometre, or under a millionth of their length.
-- The map and the mesh can't go to the same file or pipe. Each is saved whole or not at all, and the mesh goes first. If one name is a link to the other, which doesn't exist yet, the mesh is saved and the map is refused.
+- The map and the mesh can't go to the same file or pipe. Each is saved whole or not at all, and the mesh goes first. A run that's killed while it saves may leave a hidden file beside the output, whose name ends in `.saving~`. If one name is a link to the other, which doesn't exist yet, the mesh is saved and the map is refused.
 - The map isn't printed if standard output is redirected to the scan or to the mesh's file. If standard error is redirected to the scan, the run ends with exit code 2 and no message, unless the command line itself can't be read. But `> SCAN` has the shell empty the scan before the program starts, which it can't prevent.
