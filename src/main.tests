@@ -42,6 +42,22 @@ test "a guess at the outside is admitted, and --facing settles it" with scenario
   })
 }
 
+const origin_warning = "warning: open air is taken to be the origin's side. If the scanner didn't stand there, give --facing\n"
+
+// This wall faces north, and the origin of its site grid is inside the hill.
+test "a side that's taken from the origin is admitted, and --facing settles it" with scenarios {
+  with_scan("999 1000 100\n1001 1000 100\n1001 1000 102\n999 1000 102\n1000 1000.5 101\n", () => {
+    assumed = run_command("face.xyz 100 -o map.svg")
+    expect assumed.exit_code == 0 and assumed.stdout == ""
+    expect assumed.stderr.contains("faces 180.0° (S)\n{origin_warning}")
+    expect (read_file("map.svg") else "").contains("open air (side taken from the origin). The")
+
+    settled = run_command("face.xyz 100 --facing 0")
+    expect settled.stderr.contains("faces 000.0° (N)\nmesh:")
+    expect settled.stdout.contains("open air. The")
+  })
+}
+
 test "points that have no plane are refused" with scenarios {
   (points, message) = each(
     ("", "a plane needs at least three points"),
