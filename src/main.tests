@@ -380,6 +380,31 @@ test "any face is drawn as seen from the open air, with true contours, strike an
   })
 }
 
+// The scan is moved along its y axis, which puts the origin in the air, in the hill or far away.
+test "the map and the summary both admit any side that --facing didn't settle" (
+  facing: Facing,
+  lean: Lean,
+  is_level: Bool,
+  is_facing_given: Bool,
+) with scenarios {
+  shift = each(0.0, 10.0, -1_400.0, 1_400.0, 20_000.0)
+  rock = Rock.new(1, facing, if is_level { 90 } else { lean }, 1_000.0)
+  lines = rock.scan(false).lines().map(line => {
+    [east, north, up] = line.words().list() else panic("it's a point")
+    "{east} {number(north) + shift} {up}\n"
+  })
+
+  with_scan(lines.join(""), () => {
+    ran = run_command("face.xyz 100 {if is_facing_given { "--facing {facing}" } else { "" }}")
+    expect ran.exit_code == 0
+
+    // No bearing can say which side of level ground is open.
+    admissions = if is_facing_given and not is_level { 0 } else { 1 }
+    expect ran.stderr.count("warning: ") == admissions and ran.stdout.count("(side ") == admissions
+    expect ran.stderr.contains(origin_warning) == ran.stdout.contains("taken from the origin")
+  })
+}
+
 // The bars run from 20 mm to 2 km, and include 500 mm and 1 m, where the caption's unit changes.
 test "the scale bar measures the rock, across and up" with scenarios {
   rock = Rock.new(1, 200, 20, each(20.0, 100.0, 500.0, 600.0, 1_500.0, 40_000.0, 1_200_000.0))
