@@ -2,7 +2,6 @@
 
 ## Open questions about the spec
 - **What is "the stated tolerance"?** The spec gives no number. The program states 0.01 mm, which is far finer than a scanner measures.
-- **Which side of the plane is the open air?** Points alone don't say, and the wrong side mirrors the map and swaps bulges with hollows. `--facing` settles it. Without that, it's the side that the origin is on, since a scanner stands at the origin of its own coordinates. If the origin is over 10 km away, or no further from the plane than the rock's own relief or a millimetre, it's the upper side, and the program warns that it guessed. There's no warning for a site grid whose origin is within 10 km and inside the hill, and that map comes out mirrored. Should `--facing` be required?
 - **What is a point file?** It's taken to be text, with east, north and up on each line, in metres unless `--units` says otherwise.
 - **Should the header be believed?** It's ignored. So a file headed `north,east,up` gives a mirrored map, one headed `id,x,y,z` gives nonsense, and a .pts file with fewer points than its count is mapped as it is, all with no warning. They could be refused, or the columns could be taken by name.
 - **Should stray points count in the fit?** They all do, even with `--max-gap`. One `0 0 0` for a missed return, among 400,000 points on a map grid, turns an upright wall's dip into 0.2°. Far points could be left out, or warned of.
@@ -17,13 +16,15 @@
 5. A contour runs where the rock is at that depth, and nowhere else.
 6. The map shows the face as I see it when I stand before it, with bulges as bulges, and with its true scale, strike and dip.
 7. My scan is never overwritten.
+8. Unless my `--facing` settled the side, both the map and the summary tell me that it was assumed.
 
 ## Other rules
 - The best plane has the least sum of squared perpendicular distances. Every point counts, including those that no triangle uses.
 - Depth is measured at right angles to the plane, and is positive toward the open air. The scale bar measures along the plane.
-- The map's left and right are level, and its top is up the face. Level ground, or a level roof seen from below, has no strike, has north at the top, and ignores `--facing`.
+- The map's left and right are level, and its top is up the face. Level ground, or a level roof seen from below, has no strike, has north at the top, and ignores `--facing`, so its side is always said to be assumed.
 - Strike follows the right-hand rule. Bearings are from the file's y axis, with no correction for declination. An overhang's dip is under 90° and points back into the hill.
-- When the side is guessed, the map says so too. An exactly upright plane is then seen from the south, or else from the east.
+- Without `--facing`, the open air is the side that the origin is on. The summary warns of that, and the map says "(side taken from the origin)".
+- If the origin is over 10 km away, or no further from the plane than the rock's own relief or a millimetre, the upper side is guessed. The summary warns of that, and the map says "(side guessed)". An exactly upright plane is then seen from the south, or else from the east.
 - `--facing` is refused if it's within 5° of running along the face.
 - Of several points at the same place on the map, to the micrometre, only the outermost is a vertex. The mesh file still lists them all.
 - A vertex that's exactly at a level counts as above it. A level that only touches a summit, or the deepest point, is listed but has no line.

@@ -155,9 +155,7 @@ fn save_mesh(path: Path, mesh: Mesh, frame: Frame, scanned: Scan) {
 fn print_summary(face: Face, mesh: Mesh, relief: Relief) {
   attitude = face.attitude()
   io.print_error("plane: {attitude.strike_and_dip()}; it {attitude.outlook()}")
-  if face.evidence is :guess {
-    io.print_error("warning: which side is open air is a guess. If it's wrong, give --facing")
-  }
+  if face.evidence.doubt() is some(doubt) { io.print_error("warning: {doubt.warning}") }
 
   triangles = mesh.triangles.size.with_noun("triangle", "triangles")
   io.print_error("mesh: {triangles} on {mesh.vertex_count()} of the {mesh.spots.size} points")

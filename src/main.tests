@@ -21,8 +21,8 @@ fn refusal(exit_code: u8, message: Str) -> CommandResult {
 test "the summary gives the plane, the mesh and the depths" with scenarios {
   with_scan(pyramid, () => {
     expect run_command("face.xyz 100").stderr
-      == "plane: strike 090.0°, dip 90.0° S; it faces 180.0° (S)\nmesh: 4 triangles on 5 of the 5 points\n"
-        + "depth: -50 to +200 mm, with 3 levels\n"
+      == "plane: strike 090.0°, dip 90.0° S; it faces 180.0° (S)\n{origin_warning}"
+        + "mesh: 4 triangles on 5 of the 5 points\ndepth: -50 to +200 mm, with 3 levels\n"
   })
 }
 

@@ -8,6 +8,23 @@ pub type Bearing = F64 where 0.0 <= it <= 360.0, "must be a bearing from 0 to 36
 // How the outside was chosen.
 pub type Evidence = given_bearing | scanner_at_origin | guess
 
+// What the map and the summary each say of a side that was only assumed.
+pub data Doubt { on_map: Text, warning: Text }
+
+pub fn Evidence.doubt(self) -> Doubt? {
+  match self {
+    :given_bearing => none
+    :scanner_at_origin => Doubt {
+      on_map: "side taken from the origin",
+      warning: "open air is taken to be the origin's side. If the scanner didn't stand there, give --facing",
+    }
+    :guess => Doubt {
+      on_map: "side guessed",
+      warning: "which side is open air is a guess. If it's wrong, give --facing",
+    }
+  }
+}
+
 // The plane's normal points out of the rock.
 pub data Face { plane: Plane, evidence: Evidence }
 

@@ -103,7 +103,7 @@ fn line_of(element: Html) -> Text { element.xml() + "\n" }
 
 fn heading(title: Str, face: Face, relief: Relief, sheet: Sheet) -> Html {
   attitude = face.attitude()
-  doubt = if face.evidence is :guess { " (side guessed)" } else { "" }
+  doubt = face.evidence.doubt().map(it => " ({it.on_map})") else ""
   """
     <title>Relief of {title}</title>
     <rect width="{pixels(sheet.size.x)}" height="{pixels(sheet.size.y)}" fill="white"/>
