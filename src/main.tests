@@ -18,6 +18,17 @@ fn refusal(exit_code: u8, message: Str) -> CommandResult {
   CommandResult { exit_code, stderr: "relief: {message}\n" }
 }
 
+// Expects the refusal wherever the outputs would go, with no map printed and no file touched.
+fn expect_refusal(points: Str, interval: Str, expected: CommandResult) {
+  outputs = each("", "--mesh new.obj", "-o new.svg --mesh old", "-o old --mesh new.obj")
+  with_scan(points, () => {
+    write_file("old", "from an earlier run")
+    expect run_command("face.xyz {interval} {outputs}") == expected
+    expect read_file("new.obj") is none and read_file("new.svg") is none
+    expect read_file("old") == "from an earlier run" and read_file("face.xyz") == points
+  })
+}
+
 test "the summary gives the plane, the mesh and the depths" with scenarios {
   with_scan(pyramid, () => {
     expect run_command("face.xyz 100").stderr
@@ -71,6 +82,26 @@ test "a bad line and a missing file are reported" with scenarios {
     expect run_command("face.xyz 100")
       == refusal(1, "line 2: expected three numbers: east, north and up")
     expect run_command("x 100") == refusal(2, "\"x\": no such file or folder")
+  })
+}
+
+test "a header with its columns in another order is refused by its line" with scenarios {
+  points = each(
+    "north,east,up\n10,-1,0\n10,1,0\n10,1,2\n10,-1,2\n9.5,0,1\n",
+    "Point ID,X,Y,Z\n1,-1,10,0\n2,1,10,0\n3,1,10,2\n4,-1,10,2\n5,0,9.5,1\n",
+  )
+  (start, line) = each(("", 1), ("\u{feff}", 1), ("# station 3\n\n", 3))
+  message = "line {line}: the header's columns must be east, north and up, in that order"
+  expect_refusal("{start}{points}", "100", refusal(1, message))
+}
+
+test "a header in the right order may give units, and name a further column as up" with scenarios {
+  points = "-1 10 0 1.5\n1 10 0 1.5\n1 10 2 3.5\n-1 10 2 3.5\n0 9.5 1 2.5\n"
+  with_scan("X (m) Y (m) Z (m) Height\n{points}", () => {
+    ran = run_command("face.xyz 100")
+    expect ran.exit_code == 0 and ran.stderr.contains("faces 180.0°")
+    write_file("face.xyz", points)
+    expect run_command("face.xyz 100") == ran
   })
 }
 
