@@ -39,6 +39,48 @@ test "whatever follows the third column is ignored, in a point or a header" (res
   expect read_text("{each("", header)}\n{point}") == [vectors.vec3(1.0, -2.5, 30.0)]
 }
 
+table Meaning | names: Str {
+  east        | "x e east easting"
+  north       | "y n north northing"
+  up          | "z up elevation height"
+  nothing     | "id nx intensity upper"
+}
+
+// The ways that a header may write a name.
+type Dress = bare | capitals | quoted | single_quoted | padded | with_unit | with_remark | tagged
+
+data Column { meaning: Meaning, spelling: u8, dress: Dress }
+
+fn Column.heading(self) -> Text {
+  name = @meaning.names.words().list()[@spelling % 4]
+  match @dress {
+    :bare => "{name}"
+    :capitals => name.upper_ascii()
+    :quoted => "\"{name}\""
+    :single_quoted => "'{name}'"
+    :padded => " {name}  "
+    :with_unit => "{name} (m)"
+    :with_remark => "{name}[grid,local;\t(y) z]"
+    :tagged => "(x) {name}"
+  }
+}
+
+// The first few columns are put right, since few drawn headers would be in order otherwise.
+test "a header is refused just when it first names east, north or up in another's column" (
+  drawn: List<Column>,
+) {
+  var columns = copy drawn
+  for i in 0..min(each(0..=3), columns.size) { columns[i].meaning = Meaning.all[i] }
+  header = columns.map(column => column.heading()).join(each(",", ";", "\t", " ", " , "))
+
+  first = [Meaning.east, :north, :up].map(axis => columns.find_where(it => it.meaning == axis))
+  if (first[0] else 0, first[1] else 1, first[2] else 2) == (0, 1, 2) {
+    expect read_text("{header}\n1 2 3") == [vectors.vec3(1.0, 2.0, 3.0)]
+  } else {
+    expect read_text("{header}\n1 2 3") fails BadLine { number: 1, .. }
+  }
+}
+
 test "a line that isn't a point is refused by its number" {
   line = each("1 2", "1 2 x", "x y z", "7", "1,,2,3", "1,5 2,5 3,5", "1,5;2,5;3,5")
   expect read_text("# scan\n1 2 3\n{line}") fails BadLine { number: 3, problem: :not_a_point }
