@@ -1,5 +1,6 @@
 // Reads a point file, which has east, north and up on each line.
 import vectors
+import ./header
 
 pub type Point = vectors.Vec3<F64>
 
@@ -18,6 +19,7 @@ pub table Problem | message: Str {
   not_a_point     | "expected three numbers: east, north and up"
   commas_inside   | "a number seems to have a comma in it: write 1234.5, and not 1234,5 or 1,234.5"
   out_of_range    | "a coordinate must be a finite number within 100,000 km of the origin"
+  wrong_order     | "the header's columns must be east, north and up, in that order"
 }
 
 pub data BadLine { number: Int, problem: Problem }
@@ -39,6 +41,7 @@ pub fn Scan.add_line(edit self, line: [u8]) {
 
   fields = split_fields(content)
   if @points.is_empty() and not @has_header and is_header(fields) {
+    if not header.is_in_order(line) { fail BadLine { number: @lines_read, problem: :wrong_order } }
     @has_header = true
     return
   }

@@ -81,6 +81,16 @@ test "a header is refused just when it first names east, north or up in another'
   }
 }
 
+test "a first column with no name still counts" {
+  header = each(",x,y,z", ";x;y;z", "\tx\ty\tz", `"","x","y","z"`)
+  expect read_text(header) fails BadLine { number: 1, problem: :wrong_order }
+}
+
+test "a comment isn't a header, and an unknown name says nothing" {
+  start = each("# north,east,up", "//Y,X,Z", "lat,lon,alt", "north wall,east end")
+  expect read_text("{start}\n1 2 3") == [vectors.vec3(1.0, 2.0, 3.0)]
+}
+
 test "a line that isn't a point is refused by its number" {
   line = each("1 2", "1 2 x", "x y z", "7", "1,,2,3", "1,5 2,5 3,5", "1,5;2,5;3,5")
   expect read_text("# scan\n1 2 3\n{line}") fails BadLine { number: 3, problem: :not_a_point }
