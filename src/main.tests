@@ -105,6 +105,11 @@ test "a header in the right order may give units, and name a further column as u
   })
 }
 
+test "a file with fewer points than its count is refused" with scenarios {
+  message = "the file seems cut short: its header's count is 6, but it has 5 points"
+  expect_refusal("6\n{pyramid}", "100", refusal(1, message))
+}
+
 test "the mesh has the scan's points, in their order" with scenarios {
   with_scan(pyramid, () => {
     expect run_command("face.xyz 100 --mesh face.obj").exit_code == 0
