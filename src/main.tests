@@ -110,6 +110,31 @@ test "a file with fewer points than its count is refused" with scenarios {
   expect_refusal("6\n{pyramid}", "100", refusal(1, message))
 }
 
+type Count = Int where 0 <= it <= 2_000
+
+test "a file is mapped whole if it meets its count, and refused if it doesn't" (drawn: Count)
+    with scenarios {
+  count = each(drawn, 4, 5, 6, Int.max_value())
+  points = "# station 3\n\n{pyramid}// the end\n"
+  with_scan(points, () => {
+    whole = run_command("face.xyz 100")
+    write_file("face.xyz", "# a .pts file\n {count}\r\n{points}")
+    short =
+      "the file seems cut short: its header's count is {count.with_commas()}, but it has 5 points"
+    expect run_command("face.xyz 100") == if count <= 5 { whole } else { refusal(1, short) }
+  })
+}
+
+// Only a cut in the very last number can't be seen.
+test "a file with a count is known to be cut short, wherever it was cut" with scenarios {
+  file = "5\n{pyramid}"
+  with_scan(file[..each(1..file.size - 1)], () => {
+    ran = run_command("face.xyz 100")
+    expect ran.exit_code == 1 and ran.stdout == ""
+    expect ran.stderr.contains("the file seems cut short: its header's count is 5, but it has ")
+  })
+}
+
 test "the mesh has the scan's points, in their order" with scenarios {
   with_scan(pyramid, () => {
     expect run_command("face.xyz 100 --mesh face.obj").exit_code == 0
