@@ -3,7 +3,6 @@
 ## Open questions about the spec
 - **What is "the stated tolerance"?** The spec gives no number. The program states 0.01 mm, which is far finer than a scanner measures.
 - **What is a point file?** It's taken to be text, with east, north and up on each line, in metres unless `--units` says otherwise.
-- **Should the header be believed?** Its count is ignored, so a .pts file with fewer points is mapped as it is, with no warning.
 - **Should stray points count in the fit?** They all do, even with `--max-gap`. One `0 0 0` for a missed return, among 400,000 points on a map grid, turns an upright wall's dip into 0.2°. Far points could be left out, or warned of.
 - **What should be drawn where rock folds behind itself?** Both layers go into one sheet, so a flake with scanned wall behind it becomes a thicket of false spikes, with no warning. Only the outer layer could be kept, given a distance within which one point hides another.
 - **Should the number of levels have a limit?** It has none. An interval of `0.05`, meant as metres, makes a 400 MB map of the example crag, and a tinier one can run out of memory.
@@ -33,6 +32,7 @@
 - A line's separator is the one after its first word. `1, 2, 3,255` is refused, since its last comma may be inside a number. `1,5,2,5,3,5`, with no spaces to tell by, is the point 1, 5, 2.
 - A header is refused if the first column that it names as east isn't column 1, or likewise north column 2, or up column 3. East is `x`, `e`, `east` or `easting`, north is `y`, `n`, `north` or `northing`, and up is `z`, `up`, `elevation` or `height`. Other names say nothing.
 - In a header, case, quotes of any kind, spaces around a name, and anything in round or square brackets are ignored. What's left is split at its commas and semicolons, or else at its tabs, or else at its spaces. An empty name counts as a column, so `,x,y,z` is refused, and so is a tab before a tab-separated `x`.
+- A header that's one whole number is a count. If the file is short of it and ends in a broken line, the refusal gives that line's number too. A cut in the last number of the last point can't be seen.
 - Fewer than three points are refused, and so are points on one line: those whose width is under a micrometre, or under a millionth of their length.
 - The map and the mesh can't go to the same file or pipe. Each is saved whole or not at all, and the mesh goes first. A run that's killed while it saves may leave a hidden file beside the output, whose name ends in `.saving~`. If one name is a link to the other, which doesn't exist yet, the mesh is saved and the map is refused.
 - The map isn't printed if standard output is redirected to the scan or to the mesh's file. If standard error is redirected to the scan, the run ends with exit code 2 and no message, unless the command line itself can't be read. But `> SCAN` has the shell empty the scan before the program starts, which it can't prevent.

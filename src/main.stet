@@ -43,12 +43,29 @@ claim never uses io.save_or_print except [run]
 type Failure = bad_scan(Text) | cannot_start(Text) | write_failed(Text) | stderr_is_scan
 
 fn read_scan(path: Path, unit: scan.Unit) -> Scan {
-  var scanned = Scan.new(unit)
-  io.reader(path).each_line(system.no_limit, line => scanned.add_line(line)) catch e {
+  claim if succeeds { result.points.size >= result.count }
+
+  // A cut usually breaks a line, so in a file that's short so far, a bad line waits for the next.
+  var scanned = Scan.new(unit), broken: scan.BadLine? = none
+  io.reader(path).each_line(system.no_limit, line => {
+    if broken is some(bad) { fail bad }
+    scanned.add_line(line) catch bad {
+      if not scanned.is_short() { fail bad }
+      broken = bad
+    }
+  }) catch e {
     match e {
-      scan.BadLine(bad) => fail Failure.bad_scan("line {bad.number}: {bad.problem.message}")
+      scan.BadLine(bad) => fail Failure.bad_scan(bad.message())
       io.Error(reason) => fail Failure.cannot_start("{reason}")
     }
+  }
+
+  if scanned.is_short() {
+    last_line = broken.map(bad => "{bad.message()}; ") else ""
+    points = scanned.points.size.with_noun("point", "points")
+    count = "{scanned.count}".with_commas()
+    numbers = "its header's count is {count}, but it has {points}"
+    fail Failure.bad_scan("{last_line}the file seems cut short: {numbers}")
   }
 
   scanned

@@ -135,6 +135,19 @@ test "a file with a count is known to be cut short, wherever it was cut" with sc
   })
 }
 
+test "a count doesn't hide a bad line, which is put down to a cut only at the end" with scenarios {
+  bad = "line 7: expected three numbers: east, north and up"
+  (points, message) = each(
+    (
+      "9\n{pyramid}1 2",
+      "{bad}; the file seems cut short: its header's count is 9, but it has 5 points",
+    ),
+    ("9\n{pyramid}1 2\n{pyramid}", bad),
+    ("5\n{pyramid}1 2", bad),
+  )
+  expect_refusal(points, "100", refusal(1, message))
+}
+
 test "the mesh has the scan's points, in their order" with scenarios {
   with_scan(pyramid, () => {
     expect run_command("face.xyz 100 --mesh face.obj").exit_code == 0

@@ -24,10 +24,13 @@ pub table Problem | message: Str {
 
 pub data BadLine { number: Int, problem: Problem }
 
-// The points are in the file's order and in its unit.
+pub fn BadLine.message(self) -> Text { "line {@number}: {@problem.message}" }
+
+// The points are in the file's order and in its unit. `count` is how many its header promises.
 pub type Scan {
   pub readonly unit: Unit,
   pub readonly points: List<Point> = [],
+  pub readonly count: u64 = 0,
   lines_read: Int = 0,
   has_header: Bool = false,
 }
@@ -43,6 +46,7 @@ pub fn Scan.add_line(edit self, line: [u8]) {
   if @points.is_empty() and not @has_header and is_header(fields) {
     if not header.is_in_order(line) { fail BadLine { number: @lines_read, problem: :wrong_order } }
     @has_header = true
+    @count = parse_count(fields) else 0
     return
   }
 
@@ -57,6 +61,8 @@ pub fn Scan.add_line(edit self, line: [u8]) {
 
   @points.push(point)
 }
+
+pub fn Scan.is_short(self) -> Bool { u64(@points.size) < @count }
 
 const separators = ascii_set(" \t,;")
 
@@ -78,9 +84,14 @@ fn split_fields(line: [u8]) -> List<[u8]> {
 
 // A header names the columns, or gives the count of points, as in a .pts file.
 fn is_header(fields: [[u8]]) -> Bool {
-  if fields is [count] and count.to_u64() is not none { return true }
+  if parse_count(fields) is not none { return true }
   if fields is [east, ..] and east.trim().to_inf_or_nan() is not none { return false }
   not fields.any(field => field.words().any(starts_like_a_number))
+}
+
+fn parse_count(fields: [[u8]]) -> u64? {
+  [count] = fields else return none
+  count.to_u64()
 }
 
 fn starts_like_a_number(word: [u8]) -> Bool { word.first() is some('0'..='9' | '+' | '-' | '.') }
