@@ -256,6 +256,25 @@ test "the interval is a positive number of millimetres, to three places" with sc
   })
 }
 
+fn too_many_levels(count: Str) -> CommandResult {
+  refusal(
+    2,
+    "the map would have {count} levels, and the limit is 1,000. The interval is in millimetres",
+  )
+}
+
+test "a map of 1,001 levels is refused" with scenarios {
+  expect_refusal("-1 10 0\n1 10 0\n1 10 2\n-1 10 2\n0 9.5 1\n", "0.5", too_many_levels("1,001"))
+}
+
+test "a map of exactly 1,000 levels is drawn" with scenarios {
+  with_scan("-1 10 0\n1 10 0\n1 10 2\n-1 10 2\n-1 10 1\n1 10 1\n0 9.49985 1\n", () => {
+    ran = run_command("face.xyz 0.5 -o map.svg")
+    expect ran.exit_code == 0 and ran.stderr.ends_with("with 1,000 levels\n")
+    expect (read_file("map.svg") else "").count(`class="level"`) == 1_000
+  })
+}
+
 // The map is 900 pixels for 2 m. The pyramid's base is at -50 mm and its tip at +200 mm, so the
 // contour at +100 mm is a square of 0.8 m.
 test "the map has the contours, a scale bar, and the strike and dip" with scenarios {
