@@ -26,6 +26,9 @@ pub type Relief {
     if level % @interval == 0 { @levels.has(level) }
   }
 
+  // No interval, however tiny, makes a map of more levels than this.
+  claim @levels.size <= 1_000
+
 pub fn Relief.of(surface: Surface, interval: Interval) -> Relief {
   claim surface.mesh.has_depth_range(result.low, result.high) and result.interval == interval
 
