@@ -5,7 +5,6 @@
 - **What is a point file?** It's taken to be text, with east, north and up on each line, in metres unless `--units` says otherwise.
 - **Should stray points count in the fit?** They all do, even with `--max-gap`. One `0 0 0` for a missed return, among 400,000 points on a map grid, turns an upright wall's dip into 0.2°. Far points could be left out, or warned of.
 - **What should be drawn where rock folds behind itself?** Both layers go into one sheet, so a flake with scanned wall behind it becomes a thicket of false spikes, with no warning. Only the outer layer could be kept, given a distance within which one point hides another.
-- **Should the number of levels have a limit?** It has none. An interval of `0.05`, meant as metres, makes a 400 MB map of the example crag, and a tinier one can run out of memory.
 
 ## Rules that must always hold
 1. Every triangle has three different corners, and each is one of my points. It has some area, and its corners run counterclockwise as seen from the open air.
@@ -28,6 +27,7 @@
 - Of several points at the same place on the map, to the micrometre, only the outermost is a vertex. The mesh file still lists them all.
 - A vertex that's exactly at a level counts as above it. A level that only touches a summit, or the deepest point, is listed but has no line.
 - The interval and `--max-gap` are more than 0, with at most three decimal places.
+- A level that's listed but has no line still counts toward the limit of 1,000.
 - A line that isn't a point, including one with `nan` or with commas inside its numbers, stops the run, and its number is given. So does a coordinate over 100,000 km, which is too large to hold to the micrometre.
 - A line's separator is the one after its first word. `1, 2, 3,255` is refused, since its last comma may be inside a number. `1,5,2,5,3,5`, with no spaces to tell by, is the point 1, 5, 2.
 - A header is refused if the first column that it names as east isn't column 1, or likewise north column 2, or up column 3. East is `x`, `e`, `east` or `easting`, north is `y`, `n`, `north` or `northing`, and up is `z`, `up`, `elevation` or `height`. Other names say nothing.

@@ -100,6 +100,13 @@ fn find_surface(scanned: Scan, frame: Frame, max_gap: Length?) -> Surface {
   surface
 }
 
+fn find_relief(surface: Surface, interval: Length) -> Relief {
+  Relief.of(surface, interval.units) catch too_many {
+    numbers = "{too_many.count.with_commas()} levels, and the limit is {levels.limit.with_commas()}"
+    fail Failure.cannot_start("the map would have {numbers}. The interval is in millimetres")
+  }
+}
+
 fn refuse_overwriting(options: Options) {
   (points, out, mesh) = (options.points.path(), options.out?.path(), options.mesh?.path())
 
@@ -206,8 +213,7 @@ fn run(options: Options) {
   face = find_face(scanned, options.facing)
   frame = Frame.new(face.plane, scanned.unit)
   surface = find_surface(scanned, frame, options.max_gap)
-
-  relief = Relief.of(surface, options.interval.units)
+  relief = find_relief(surface, options.interval)
 
   // Names may lead elsewhere by now, and a link to the mesh's name does once the mesh exists.
   refuse_overwriting(options)

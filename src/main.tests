@@ -267,6 +267,11 @@ test "a map of 1,001 levels is refused" with scenarios {
   expect_refusal("-1 10 0\n1 10 0\n1 10 2\n-1 10 2\n0 9.5 1\n", "0.5", too_many_levels("1,001"))
 }
 
+test "so is a map with more levels than memory could hold" with scenarios {
+  range = "-10000 30000 0\n10000 30000 0\n10000 30000 20000\n-10000 30000 20000\n0 25000 10000\n"
+  expect_refusal(range, "0.001", too_many_levels("5,000,000,001"))
+}
+
 test "a map of exactly 1,000 levels is drawn" with scenarios {
   with_scan("-1 10 0\n1 10 0\n1 10 2\n-1 10 2\n-1 10 1\n1 10 1\n0 9.49985 1\n", () => {
     ran = run_command("face.xyz 0.5 -o map.svg")

@@ -30,7 +30,9 @@ pub type Relief {
   claim @levels.size <= 1_000
 
 pub fn Relief.of(surface: Surface, interval: Interval) -> Relief {
-  claim surface.mesh.has_depth_range(result.low, result.high) and result.interval == interval
+  claim if succeeds {
+    surface.mesh.has_depth_range(result.low, result.high) and result.interval == interval
+  }
 
   (low, high) = surface.mesh.depth_range()
   Relief { low, high, interval, levels: levels.between(low, high, interval) }
@@ -226,7 +228,7 @@ test "bands meet at the levels, and are blue in hollows and rust on bulges" {
 }
 
 test "a few index contours stand out among many" {
-  high = each(400, 999, 123_456)
-  relief = Relief { low: -high, high, interval: 20, levels: levels.between(-high, high, 20) }
+  (high, interval) = each((400, 20), (999, 20), (9_999, 20), (123_456, 250))
+  relief = Relief { low: -high, high, interval, levels: levels.between(-high, high, interval) }
   expect 3 <= relief.levels.count(level => relief.is_index(level)) <= 8 and relief.is_index(0)
 }
