@@ -15,6 +15,7 @@
 6. The map shows the face as I see it when I stand before it, with bulges as bulges, and with its true scale, strike and dip.
 7. My scan is never overwritten.
 8. Unless my `--facing` settled the side, both the map and the summary tell me that it was assumed.
+9. A run that's refused for its header, its count or its levels prints no map, and creates or changes no file, not even the mesh.
 
 ## Other rules
 - The best plane has the least sum of squared perpendicular distances. Every point counts, including those that no triangle uses.

@@ -101,6 +101,8 @@ fn find_surface(scanned: Scan, frame: Frame, max_gap: Length?) -> Surface {
 }
 
 fn find_relief(surface: Surface, interval: Length) -> Relief {
+  claim if succeeds { result.interval == interval.units }
+
   Relief.of(surface, interval.units) catch too_many {
     numbers = "{too_many.count.with_commas()} levels, and the limit is {levels.limit.with_commas()}"
     fail Failure.cannot_start("the map would have {numbers}. The interval is in millimetres")
@@ -201,6 +203,13 @@ fn run(options: Options) {
         and (after delaunay.triangulate returned _ { was_told_apart(path, options) })
         and (after io.save_or_print returned _ { was_told_apart(path, options) })
     }
+  }
+
+  // Nothing is saved or printed until the scan and its levels have both been accepted, and neither
+  // is refused after that.
+  claim before io.save_or_print(_, _) { read_scan returned _ and find_relief returned _ }
+  claim if read_scan failed or find_relief failed {
+    io.save_or_print never called and svg.write never called
   }
 
   claim before io.reader(path) { path == options.points.path() }
