@@ -5,6 +5,7 @@ import server/scenarios {
   CommandResult, check_all_or_nothing, main_host, read_file, run_command, write_file,
 }
 import ./made_up_rock { Rock, columns, rows }
+import ./printed_headings { read_headings, read_title }
 import ./printed_map { Pixel, PrintedMap, distance_to_lines, number, read_map, redness }
 
 // A 2 m square that faces south, 10 m north of the scanner. Its middle bulges by 250 mm.
@@ -314,6 +315,27 @@ test "the page holds the scale bar and the north mark, with their captions in pl
       <text y="32" text-anchor="middle">0</text>
       <text x="225" y="32" text-anchor="middle">500 mm</text>
       """)
+  })
+}
+
+// A wall that's 1 m wide and 9 m high, so its page is as narrow as any. It overhangs to the
+// north-west, which makes the other headings long too.
+const tall_wall = "10 -10 0\n10.7 -9.3 0\n9 -7.6 9\n8.3 -8.3 9\n"
+
+fn draw_tall_wall(name: Str, options: Str) -> Text {
+  write_file(name, tall_wall)
+  ran = run_command("'./{name}' {options}")
+  expect ran.exit_code == 0 and ran.stdout.contains(`width="900"`)
+  ran.stdout
+}
+
+test "a long name is kept clear of the north mark" with scenarios {
+  name = "2026-09-14_north_buttress_station03_registered_cleaned.xyz"
+  with_scan("", () => {
+    map = draw_tall_wall(name, "100")
+    expect read_headings(map)[0].clearance > 0.0
+    expect read_headings(map)[0].text == "Relief of {name}"
+    expect read_title(map) == "Relief of {name}"
   })
 }
 

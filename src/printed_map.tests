@@ -87,19 +87,19 @@ fn read_pixel(pair: Str, separator: Str) -> Pixel {
   vec2(number(before(pair, separator)), number(after(pair, separator)))
 }
 
-fn group(text: Str, id: Str) -> Text { before(after(text, "<g id=\"{id}\""), "</g>") }
+pub fn group(text: Str, id: Str) -> Text { before(after(text, "<g id=\"{id}\""), "</g>") }
 
-fn attribute(element: Str, name: Str) -> Text { before(after(element, " {name}=\""), "\"") }
+pub fn attribute(element: Str, name: Str) -> Text { before(after(element, " {name}=\""), "\"") }
 
-fn content(element: Str) -> Text { before(after(element, ">"), "<") }
+pub fn content(element: Str) -> Text { before(after(element, ">"), "<") }
 
-fn before(text: Str, mark: Str) -> Text { copy text.cut_text(mark).0 }
+pub fn before(text: Str, mark: Str) -> Text { copy text.cut_text(mark).0 }
 
-fn after(text: Str, mark: Str) -> Text {
+pub fn after(text: Str, mark: Str) -> Text {
   copy (text.cut_text(mark).1 else panic("it's in the map"))
 }
 
-fn all_after(text: Str, mark: Str) -> List<Text> {
+pub fn all_after(text: Str, mark: Str) -> List<Text> {
   pieces = text.split_text(mark).map(piece => copy piece)
   copy pieces[1..]
 }
