@@ -339,6 +339,31 @@ test "a long name is kept clear of the north mark" with scenarios {
   })
 }
 
+type Printable = u8 where '!' <= it <= '~' and it != '/' and it != '\''
+
+test "every heading is legible and clear of the north mark, whatever the name and the side" (
+  runs: List<(Printable, u8)>,
+) with scenarios {
+  letters = runs.map(((letter, times)) => "{Char(letter)}".repeat(times % 64)).join("")
+  name = "a{letters.first_bytes(180)}{each("", " Щит 北壁 ".repeat(4))}.xyz"
+  options = each("100", "100 --facing 315", "123456789.125")
+  with_scan("", () => {
+    map = draw_tall_wall(name, options)
+    headings = read_headings(map)
+    expect headings.size == 3 and headings.all(line => line.clearance > 0.0 and line.size >= 9.0)
+    expect read_title(map) == "Relief of {name}"
+
+    // Only the middle of the name may be left out.
+    (start, end) = headings[0].text.trim_prefix("Relief of ").cut_text("…")
+    if end is some(tail) {
+      expect name.starts_with(start) and name.ends_with(tail)
+      expect start.size >= 10 and tail.size >= 10 and start.size + tail.size < name.size
+    } else {
+      expect start == name
+    }
+  })
+}
+
 // From -50 to +200 mm, the index contours are every 50 mm, or at the finer interval every 40 mm.
 test "every contour is inked, and the index contours more heavily" with scenarios {
   (interval, index, plain) = each((10, 6, 20), (2, 7, 119))
