@@ -35,5 +35,6 @@
 - In a header, case, quotes of any kind, spaces around a name, and anything in round or square brackets are ignored. What's left is split at its commas and semicolons, or else at its tabs, or else at its spaces. An empty name counts as a column, so `,x,y,z` is refused, and so is a tab before a tab-separated `x`.
 - A header that's one whole number is a count. If the file is short of it and ends in a broken line, the refusal gives that line's number too. A cut in the last number of the last point can't be seen.
 - Fewer than three points are refused, and so are points on one line: those whose width is under a micrometre, or under a millionth of their length.
+- A heading that would reach the north mark is set in smaller type. A file name that wouldn't fit at 14 pixels also loses its middle to "…". The SVG's own title keeps the whole name.
 - The map and the mesh can't go to the same file or pipe. Each is saved whole or not at all, and the mesh goes first. A run that's killed while it saves may leave a hidden file beside the output, whose name ends in `.saving~`. If one name is a link to the other, which doesn't exist yet, the mesh is saved and the map is refused.
 - The map isn't printed if standard output is redirected to the scan or to the mesh's file. If standard error is redirected to the scan, the run ends with exit code 2 and no message, unless the command line itself can't be read. But `> SCAN` has the shell empty the scan before the program starts, which it can't prevent.

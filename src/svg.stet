@@ -4,6 +4,7 @@ import ./contours { Contour }
 import ./delaunay { Surface }
 import ./grid { Micrometres }
 import ./labels { Label }
+import ./lettering { size_to_fit }
 import ./levels { Interval, depth_text, length_text }
 import ./orientation { Attitude, Face }
 import ./sheet { Sheet, margin, pixels, round_number_within }
@@ -106,16 +107,28 @@ pub fn write<E>(title: Str, face: Face, surface: Surface, relief: Relief, add: f
 
 fn line_of(element: Html) -> Text { element.xml() + "\n" }
 
+const north_mark_radius = 34.0
+
+// A name is shortened if it would need smaller type than this.
+const least_name_size = 14.0
+
 fn heading(title: Str, face: Face, relief: Relief, sheet: Sheet) -> Html {
   attitude = face.attitude()
   doubt = face.evidence.doubt().map(it => " ({it.on_map})") else ""
+  interval = length_text(relief.interval)
+
+  // The headings stop a little short of the north mark.
+  room = sheet.size.x - 2.0 * margin - 2.0 * north_mark_radius - 12.0
+  name = lettering.shortened("Relief of {title}", least_name_size, room)
+  view =
+    "Seen from the open air{doubt}. The rock {attitude.outlook()}. Contours every {interval} mm."
   """
     <title>Relief of {title}</title>
     <rect width="{pixels(sheet.size.x)}" height="{pixels(sheet.size.y)}" fill="white"/>
     <g transform="translate({pixels(margin)} 42)">
-    <text font-size="22" font-weight="bold">Relief of {title}</text>
+    <text font-size="{size_to_fit(name, :bold, 22.0, room)}" font-weight="bold">{name}</text>
     <text y="26" font-size="15">Best plane: {attitude.strike_and_dip()} (right-hand rule)</text>
-    <text y="47">Seen from the open air{doubt}. The rock {attitude.outlook()}. Contours every {length_text(relief.interval)} mm.</text>
+    <text y="47" font-size="{size_to_fit(view, :normal, 13.0, room)}">{view}</text>
     </g>
     """
 }
@@ -132,8 +145,8 @@ fn strike_and_dip_symbol(attitude: Attitude, sheet: Sheet) -> Html {
   }
 
   """
-    <g id="strike-and-dip" transform="translate({pixels(sheet.size.x - margin - 34.0)} 66)">
-    <circle r="34" fill="none" stroke="#aaa"/>
+    <g id="strike-and-dip" transform="translate({pixels(sheet.size.x - margin - north_mark_radius)} 66)">
+    <circle r="{north_mark_radius}" fill="none" stroke="#aaa"/>
     <path d="M0,-38v8" stroke="{ink}"/><text y="-42" text-anchor="middle">N</text>
     <path d="{shape}" transform="rotate({attitude.bearings?.strike else 0.0})" stroke="{ink}" stroke-width="2.5"/>
     </g>
