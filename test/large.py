@@ -62,6 +62,15 @@ assert abs(strike - 45) < 1.5 and abs(dip - 82) < 0.5, summary
 check_mesh()
 check_map()
 
+# Nearly as many levels as are allowed are drawn, and a million are refused with the map untouched.
+assert re.search(r"with 9\d\d levels", run("crag.xyz", "1.3"))
+drawn = pathlib.Path("map.svg").read_bytes()
+try:
+    sys.exit("expected a refusal, but got: " + run("crag.xyz", "0.001"))
+except subprocess.CalledProcessError as refusal:
+    assert refusal.returncode == 2 and re.search(r"1,2\d\d,\d{3} levels", refusal.stderr), refusal.stderr
+assert pathlib.Path("map.svg").read_bytes() == drawn
+
 # Two long columns would take quadratic time if the points went in as they come. The file's name
 # has to be escaped for the map to parse.
 with open("<a&b>.xyz", "w") as scan:
