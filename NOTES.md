@@ -1,10 +1,7 @@
 # Notes
 
 ## Open questions about the spec
-- **What is "the stated tolerance"?** The spec gives no number. The program states 0.01 mm, which is far finer than a scanner measures.
-- **What is a point file?** It's taken to be text, with east, north and up on each line, in metres unless `--units` says otherwise.
-- **Should stray points count in the fit?** They all do, even with `--max-gap`. One `0 0 0` for a missed return, among 400,000 points on a map grid, turns an upright wall's dip into 0.2°. Far points could be left out, or warned of.
-- **What should be drawn where rock folds behind itself?** Both layers go into one sheet, so a flake with scanned wall behind it becomes a thicket of false spikes, with no warning. Only the outer layer could be kept, given a distance within which one point hides another.
+None.
 
 ## Rules that must always hold
 1. Every triangle has three different corners, and each is one of my points. It has some area, and its corners run counterclockwise as seen from the open air.
@@ -18,7 +15,10 @@
 9. A run that's refused for its header, its count or its levels prints no map, and creates or changes no file, not even the mesh.
 
 ## Other rules
-- The best plane has the least sum of squared perpendicular distances. Every point counts, including those that no triangle uses.
+- The spec's "stated tolerance" is 0.01 mm.
+- A point file is text, with east, north and up on each line.
+- The best plane has the least sum of squared perpendicular distances. Every point counts in the fit, even a stray one, or one that no triangle uses.
+- Rock that folds behind itself goes into one sheet.
 - Depth is measured at right angles to the plane, and is positive toward the open air. The scale bar measures along the plane.
 - The map's left and right are level, and its top is up the face. Level ground, or a level roof seen from below, has no strike, has north at the top, and ignores `--facing`, so its side is always said to be assumed.
 - Strike follows the right-hand rule. Bearings are from the file's y axis, with no correction for declination. An overhang's dip is under 90° and points back into the hill.
