@@ -31,6 +31,7 @@ None.
 - A level that's listed but has no line still counts toward the limit of 1,000.
 - A line that isn't a point, including one with `nan` or with commas inside its numbers, stops the run, and its number is given. So does a coordinate over 100,000 km, which is too large to hold to the micrometre.
 - A line's separator is the one after its first word. `1, 2, 3,255` is refused, since its last comma may be inside a number. `1,5,2,5,3,5`, with no spaces to tell by, is the point 1, 5, 2.
+- Unless it's a count, a first line isn't a header if a word in its first three columns starts like a number, even inside brackets. So `X (UTM 32N),Y (UTM 32N),Z` is refused as a damaged point.
 - A header is refused if the first column that it names as east isn't column 1, or likewise north column 2, or up column 3. East is `x`, `e`, `east` or `easting`, north is `y`, `n`, `north` or `northing`, and up is `z`, `up`, `elevation` or `height`. Other names say nothing.
 - In a header, case, quotes of any kind, spaces around a name, and anything in round or square brackets are ignored. What's left is split at its commas and semicolons, or else at its tabs, or else at its spaces. An empty name counts as a column, so `,x,y,z` is refused, and so is a tab before a tab-separated `x`.
 - A header that's one whole number is a count. If the file is short of it and ends in a broken line, the refusal gives that line's number too. A cut in the last number of the last point can't be seen.
