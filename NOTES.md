@@ -12,12 +12,15 @@ None.
 6. The map shows the face as I see it when I stand before it, with bulges as bulges, and with its true scale, strike and dip.
 7. My scan is never overwritten.
 8. Unless my `--facing` settled the side, both the map and the summary tell me that it was assumed.
-9. A run that's refused for its header, its count or its levels prints no map, and creates or changes no file, not even the mesh.
+9. A run that's refused for its header, its count or its levels, or because what's left gives no plane or no triangle, prints no map, and creates or changes no file, not even the mesh.
+10. A cropped or stray point has no effect on my map. The plane, side, triangles and contours are those of a file without those points, mapped with the same `--thin` and no boxes or `--strays`.
+11. Every point that's left out by cleaning is counted once, and no triangle uses it. The mesh file still lists it, so vertex n is my point n.
+12. Without `--keep`, `--cut`, `--strays` or `--thin`, nothing is cleaned, and nothing is said of cleaning.
 
 ## Other rules
 - The spec's "stated tolerance" is 0.01 mm.
 - A point file is text, with east, north and up on each line.
-- The best plane has the least sum of squared perpendicular distances. Every point counts in the fit, even a stray one, or one that no triangle uses.
+- The best plane has the least sum of squared perpendicular distances. Every point counts in the fit unless it's cropped or dropped by `--strays`, even one that's thinned or that no triangle uses. The open side comes from the same points.
 - Rock that folds behind itself goes into one sheet.
 - Depth is measured at right angles to the plane, and is positive toward the open air. The scale bar measures along the plane.
 - The map's left and right are level, and its top is up the face. Level ground, or a level roof seen from below, has no strike, has north at the top, and ignores `--facing`, so its side is always said to be assumed.
@@ -26,8 +29,15 @@ None.
 - If the origin is over 10 km away, or no further from the plane than the rock's own relief or a millimetre, the upper side is guessed. The summary warns of that, and the map says "(side guessed)". An exactly upright plane is then seen from the south, or else from the east.
 - `--facing` is refused if it's within 5° of running along the face.
 - Of several points at the same place on the map, to the micrometre, only the outermost is a vertex. The mesh file still lists them all.
+- A header, its count and damaged lines are judged on the whole file, before any cleaning.
+- A box's ends are compared with the coordinates as they were read, with no rounding to the micrometre. A box with a space in it is refused.
+- `--strays` rounds coordinates to the micrometre, and an exact half may go either way. Points that round alike are copies. Copies are one place, and stay or go together, but each is counted. Exactly MM away is within. Cropped points are nobody's neighbours, and dropping a stray never makes another.
+- `--thin`'s squares have a corner at the mean of the points that the plane was fitted to, and each owns its left and bottom edges. A square's points, copies too, are ordered from deepest to outermost, with equal depths in the file's order. The middle one is kept, or the later of the middle two.
+- The levels, their limit, the tints and the map's extent go by what's mapped.
+- With any cleaning option, the summary has its `clean:` line and the map its "Cleaned:" line, under the scale bar, even if nothing was left out. A point counts as kept even if it's then hidden behind another, or `--max-gap` leaves it no triangle. The `mesh:` line's total is the whole file's.
+- If a run with a cleaning option finds no plane or no triangle, it says how many points were left at that step, and gives the smallest box that holds the whole file. For a file with no points, that's `:,:,:`.
 - A vertex that's exactly at a level counts as above it. A level that only touches a summit, or the deepest point, is listed but has no line.
-- The interval and `--max-gap` are more than 0, with at most three decimal places.
+- The interval, `--max-gap`, `--strays` and `--thin` are more than 0, with at most three decimal places.
 - A level that's listed but has no line still counts toward the limit of 1,000.
 - A line that isn't a point, including one with `nan` or with commas inside its numbers, stops the run, and its number is given. So does a coordinate over 100,000 km, which is too large to hold to the micrometre.
 - A line's separator is the one after its first word. `1, 2, 3,255` is refused, since its last comma may be inside a number. `1,5,2,5,3,5`, with no spaces to tell by, is the point 1, 5, 2.
