@@ -1,5 +1,5 @@
 import random
-import ./delaunay
+import ./every_spot { triangulate_all }
 import ./levels
 
 fn traced(surface: Surface, levels: [Micrometres]) -> List<Contour> {
@@ -24,7 +24,7 @@ fn square(depths: [Int; 4]) -> List<Spot> {
 
 test "a bulge is ringed counterclockwise, and a hollow clockwise" {
   sign = each(1, -1)
-  surface = delaunay.triangulate(square([0; 4]) + [Spot { x: 0, y: 0, depth: 8 * sign }])
+  surface = triangulate_all(square([0; 4]) + [Spot { x: 0, y: 0, depth: 8 * sign }])
   contour = traced(surface, [6 * sign])[0]
   expect contour.lines.size == 1 and contour.lines[0].size == 5
   expect area_inside(contour.lines) == 16.0 * F64(sign)
@@ -32,12 +32,12 @@ test "a bulge is ringed counterclockwise, and a hollow clockwise" {
 }
 
 test "a slope has one open line, from rim to rim" {
-  contour = traced(delaunay.triangulate(square([0, 8, 8, 0])), [4])[0]
+  contour = traced(triangulate_all(square([0, 8, 8, 0])), [4])[0]
   expect contour.lines == [[vec2(0.0, 8.0), vec2(0.0, 0.0), vec2(0.0, -8.0)]]
 }
 
 test "a flat face, or a summit that only touches a level, has no line" {
-  surface = delaunay.triangulate(square([0; 4]) + [Spot { x: 0, y: 0, depth: each(0, 8) }])
+  surface = triangulate_all(square([0; 4]) + [Spot { x: 0, y: 0, depth: each(0, 8) }])
   expect traced(surface, [0, 8]).all(contour => contour.lines.is_empty())
 }
 
@@ -101,7 +101,7 @@ fn expect_true_contours(surface: Surface, interval: levels.Interval) {
 test "contours run where the rock is at their depth, and all the way" (
   places: List<(Small, Small, Small)>,
 ) {
-  surface = delaunay.triangulate(places.map(((x, y, depth)) => Spot { x, y, depth }))
+  surface = triangulate_all(places.map(((x, y, depth)) => Spot { x, y, depth }))
   expect_true_contours(surface, each(1, 3))
 }
 
@@ -109,5 +109,5 @@ test "so do contours on a mesh with holes, islands and triangles that touch at a
   var rng = random.new(each(0..20))
   spots =
     List.filled_by(70, _ => Spot { x: rng.below(12), y: rng.below(12), depth: rng.between(-4, 4) })
-  expect_true_contours(delaunay.triangulate(spots, each(2, 3)), 1)
+  expect_true_contours(triangulate_all(spots, each(2, 3)), 1)
 }

@@ -10,12 +10,13 @@ pub data Edge { from: Int, to: Int }
 // The rim goes around the triangles, and around any holes among them.
 pub data Surface { mesh: Mesh, rim: List<Edge> }
 
+// `chosen` has the indexes of the spots to use, and the others have no effect on the triangles.
 // Of several spots with the same x and y, only the outermost is used. Triangles with a side
 // longer than `max_gap` micrometres are left out, since they span sky or rock that wasn't scanned.
-pub fn triangulate(take spots: List<Spot>, max_gap: Int? = none) -> Surface {
+pub fn triangulate(take spots: List<Spot>, chosen: [Int], max_gap: Int? = none) -> Surface {
   claim result.mesh.spots == old spots
 
-  order = insertion_order(spots)
+  order = insertion_order(spots, chosen)
   var builder = Builder { draft: Draft.new(spots), twins: [no_twin, no_twin, no_twin] }
   var recent = 0
   for spot in order {
@@ -119,17 +120,18 @@ fn Builder.rim(self, max_gap: Int?) -> List<Edge> {
 // Spots go in by rounds, each a random sample that's larger than the last, which keeps flips few
 // even on a scanner's regular grid. A round follows a Hilbert curve, which keeps walks short.
 // Spots with the same x and y have the same rank, so the outermost stays first.
-fn insertion_order(spots: [Spot]) -> List<Int> {
+fn insertion_order(spots: [Spot], chosen: [Int]) -> List<Int> {
   var reach = 0
-  for spot in spots { reach = max(reach, max(spot.x.abs(), spot.y.abs())) }
+  for i in chosen { reach = max(reach, max(spots[i].x.abs(), spots[i].y.abs())) }
   cell = 2 * reach / (1 << curve_bits) + 1
 
-  ranks = spots.map(spot => {
-    along = hilbert_index((spot.x + reach) / cell, (spot.y + reach) / cell)
-    along - rounds_early(spot) * (1 << (2 * curve_bits))
-  })
+  var ranks = List.filled(spots.size, 0)
+  for i in chosen {
+    along = hilbert_index((spots[i].x + reach) / cell, (spots[i].y + reach) / cell)
+    ranks[i] = along - rounds_early(spots[i]) * (1 << (2 * curve_bits))
+  }
 
-  var order = List.filled_by(spots.size, i => Int(i))
+  var order = copy chosen
   order.sort_by_int(i => -spots[i].depth)
   order.sort_by_int(i => ranks[i])
   order

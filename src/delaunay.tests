@@ -1,4 +1,5 @@
 import random
+import ./every_spot { triangulate_all }
 
 // On so small a lattice, many spots coincide, or share a line or a circle.
 type Small = Int where -4 <= it <= 4
@@ -68,19 +69,19 @@ test "lattice spots get a Delaunay triangulation, at any scale" (
   places: List<(Small, Small, Small)>,
 ) {
   spots = places.map(((x, y, depth)) => Spot { x, y, depth })
-  expect_delaunay(spots, triangulate(scaled(spots, each(1, 300_000_000, 80_000_000_000_000))))
+  expect_delaunay(spots, triangulate_all(scaled(spots, each(1, 300_000_000, 80_000_000_000_000))))
 }
 
 test "so do a hundred scattered spots" {
   var rng = random.new(each(0..10))
   spots = List.filled_by(100, _ => Spot { x: rng.below(1_000), y: rng.below(1_000) })
-  expect_delaunay(spots, triangulate(spots))
+  expect_delaunay(spots, triangulate_all(spots))
 }
 
 test "a regular grid has two triangles in each cell" {
   (columns, rows) = each((60, 60), (2, 500), (500, 2))
   surface =
-    triangulate(List.filled_by(columns * rows, i => Spot { x: i % columns, y: i / columns }))
+    triangulate_all(List.filled_by(columns * rows, i => Spot { x: i % columns, y: i / columns }))
   expect surface.mesh.triangles.size == 2 * (columns - 1) * (rows - 1)
   expect surface.rim.size == 2 * (columns - 1) + 2 * (rows - 1)
 }
@@ -97,8 +98,8 @@ test "a gap limit leaves out just the long triangles, and the rim follows" (
 ) {
   spots = places.map(((x, y)) => Spot { x, y })
   gap = each(2, 3, 5)
-  surface = triangulate(spots, gap)
-  expect surface.mesh.triangles == triangulate(spots).mesh.triangles.filter(triangle => {
+  surface = triangulate_all(spots, gap)
+  expect surface.mesh.triangles == triangulate_all(spots).mesh.triangles.filter(triangle => {
     sides(triangle).all(side => {
       (spots[side.to].x - spots[side.from].x).pow(2)
           + (spots[side.to].y - spots[side.from].y).pow(2)
@@ -107,4 +108,17 @@ test "a gap limit leaves out just the long triangles, and the rim follows" (
   })
 
   expect surface.rim == unshared_sides(surface.mesh.triangles)
+}
+
+// On a lattice, the order of insertion settles many ties, so a far spot mustn't change that either.
+test "spots that aren't chosen have no effect" (places: List<(Small, Small, Small, Bool)>) {
+  spots = places.map(((x, y, depth, _)) => Spot { x, y, depth }) + [Spot { x: 1 << 48, y: 0 }]
+  chosen = List.filled_by(places.size, i => Int(i)).filter(i => places[i].3)
+  gap = each(none, 3)
+
+  (among, alone) =
+    (triangulate(spots, chosen, gap), triangulate_all(chosen.map(i => spots[i]), gap))
+  expect among.mesh.triangles
+    == alone.mesh.triangles.map(t => Triangle { a: chosen[t.a], b: chosen[t.b], c: chosen[t.c] })
+  expect among.rim == alone.rim.map(edge => Edge { from: chosen[edge.from], to: chosen[edge.to] })
 }

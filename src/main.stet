@@ -91,7 +91,8 @@ fn find_surface(scanned: Scan, frame: Frame, max_gap: Length?) -> Surface {
       and every i, point in scanned.points { result.mesh.spots[i] == frame.flatten(point) }
   }
 
-  surface = delaunay.triangulate(scanned.points.map(point => frame.flatten(point)), max_gap?.units)
+  spots = scanned.points.map(point => frame.flatten(point))
+  surface = delaunay.triangulate(spots, List.filled_by(spots.size, i => Int(i)), max_gap?.units)
   if surface.mesh.triangles.is_empty() {
     limit = if max_gap is none { "" } else { " whose sides are within --max-gap" }
     fail Failure.bad_scan("the points make no triangle{limit}")

@@ -1,7 +1,7 @@
 import random
 import vectors { vec3 }
 import extra/space/shapes
-import ./delaunay
+import ./every_spot { triangulate_all }
 import ./plane
 
 // The distances are measured on the file's text, as someone who checks it would.
@@ -14,7 +14,7 @@ test "each scanned point lies on its triangles as they're written" (seed: u32, u
   }
 
   frame = Frame.new(plane.fit(scanned.points, unit), unit)
-  mesh = delaunay.triangulate(scanned.points.map(point => frame.flatten(point))).mesh
+  mesh = triangulate_all(scanned.points.map(point => frame.flatten(point))).mesh
   var file = List<u8>()
   write(turn_back(frame, mesh.spots, scanned), mesh.triangles, unit, piece => file.extend(piece))
 
