@@ -2,6 +2,7 @@
 import cli
 import io
 import system
+import ./cleaning { Selection }
 import ./delaunay { Surface }
 import ./frame { Frame }
 import ./levels { depth_text }
@@ -9,6 +10,7 @@ import ./mesh { Mesh }
 import ./obj
 import ./orientation { Face }
 import ./plane
+import ./region { Region }
 import ./scan { Scan }
 import ./svg { Relief }
 
@@ -23,6 +25,8 @@ data Options {
   max_gap: Length?,              // leave out triangles with a side longer than this
   units: scan.Unit = :m,         // the unit of the file's coordinates
   facing: orientation.Bearing?,  // roughly the bearing that the face looks out toward
+  keep: List<Region>,            // map only the points in these boxes, such as -3:4.5,:,0.2:
+  cut: List<Region>,             // leave out the points in these boxes
 }
 
 Options is cli.Cli {
@@ -31,8 +35,12 @@ Options is cli.Cli {
   out as "-o --out",
   max_gap as "--max-gap MM",
   units as "--units",
-  facing as "--facing DEGREES"
+  facing as "--facing DEGREES",
+  keep as "--keep BOX",
+  cut as "--cut BOX"
 }
+
+fn Options.asks_for_cleaning(self) -> Bool { not @keep.is_empty() or not @cut.is_empty() }
 
 // Files are changed only by the saves in `run`, which has a claim about them.
 claim never uses files except [files.read, io.save_or_print]
@@ -71,20 +79,21 @@ fn read_scan(path: Path, unit: scan.Unit) -> Scan {
   scanned
 }
 
-fn find_face(scanned: Scan, facing: orientation.Bearing?) -> Face {
-  fitted = plane.fit(scanned.points, scanned.unit) catch e {
+fn find_face(scanned: Scan, selection: Selection, facing: orientation.Bearing?) -> Face {
+  points = selection.kept.map(i => scanned.points[i])
+  fitted = plane.fit(points, scanned.unit) catch e {
     fail Failure.bad_scan(match e {
       :too_few_points => "a plane needs at least three points"
       :on_one_line => "the points are all on one line, so no plane fits them best"
     })
   }
 
-  orientation.find_outside(fitted, scanned.points, scanned.unit, facing) catch _ {
+  orientation.find_outside(fitted, points, scanned.unit, facing) catch _ {
     fail Failure.cannot_start("--facing points along the face, and not out of it")
   }
 }
 
-fn find_surface(scanned: Scan, frame: Frame, max_gap: Length?) -> Surface {
+fn find_surface(scanned: Scan, selection: Selection, frame: Frame, max_gap: Length?) -> Surface {
   // Spot n is the scan's point n, so an index of a spot is also an index of a point.
   claim if succeeds {
     result.mesh.spots.size == scanned.points.size
@@ -92,7 +101,7 @@ fn find_surface(scanned: Scan, frame: Frame, max_gap: Length?) -> Surface {
   }
 
   spots = scanned.points.map(point => frame.flatten(point))
-  surface = delaunay.triangulate(spots, List.filled_by(spots.size, i => Int(i)), max_gap?.units)
+  surface = delaunay.triangulate(spots, selection.kept, max_gap?.units)
   if surface.mesh.triangles.is_empty() {
     limit = if max_gap is none { "" } else { " whose sides are within --max-gap" }
     fail Failure.bad_scan("the points make no triangle{limit}")
@@ -179,10 +188,11 @@ fn save_mesh(path: Path, mesh: Mesh, frame: Frame, scanned: Scan) {
 }
 
 // This goes to standard error, since standard output may hold the map.
-fn print_summary(face: Face, mesh: Mesh, relief: Relief) {
+fn print_summary(face: Face, selection: Selection, mesh: Mesh, relief: Relief) {
   attitude = face.attitude()
   io.print_error("plane: {attitude.strike_and_dip()}; it {attitude.outlook()}")
   if face.evidence.doubt() is some(doubt) { io.print_error("warning: {doubt.warning}") }
+  if selection.is_cleaned { io.print_error("clean: {selection.counts()}") }
 
   triangles = mesh.triangles.size.with_noun("triangle", "triangles")
   io.print_error("mesh: {triangles} on {mesh.vertex_count()} of the {mesh.spots.size} points")
@@ -220,9 +230,11 @@ fn run(options: Options) {
 
   refuse_overwriting(options)
   scanned = read_scan(options.points.path(), options.units)
-  face = find_face(scanned, options.facing)
+  var selection = Selection.new(scanned.points.size, options.asks_for_cleaning())
+  selection.crop(scanned.points, options.keep, options.cut)
+  face = find_face(scanned, selection, options.facing)
   frame = Frame.new(face.plane, scanned.unit)
-  surface = find_surface(scanned, frame, options.max_gap)
+  surface = find_surface(scanned, selection, frame, options.max_gap)
   relief = find_relief(surface, options.interval)
 
   // Names may lead elsewhere by now, and a link to the mesh's name does once the mesh exists.
@@ -241,7 +253,7 @@ fn run(options: Options) {
     fail Failure.write_failed("can't write the map: {e}")
   }
 
-  print_summary(face, surface.mesh, relief)
+  print_summary(face, selection, surface.mesh, relief)
 }
 
 fn report_error(exit_code: u8, message: Str) -> u8 {

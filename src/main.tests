@@ -631,3 +631,50 @@ test "level ground has north at the top, and so does a level roof seen from belo
     expect rim.has(right_angle) and rim.has(vec2(right_angle.x, 120.0))
   })
 }
+
+// The tests below clean a scan. This wall's middle bulges by 500 mm, and it stands on some ground.
+const wall = "-1 10 0\n1 10 0\n1 10 2\n-1 10 2\n0 9.5 1\n"
+const ground = "-1 7 -0.1\n1 7 -0.1\n0 8 -0.1\n"
+
+test "a keep box crops the ground, which still meets the header's count" with scenarios {
+  with_scan("8\n{ground}{wall}", () => {
+    expect run_command("face.xyz 100 --keep -1:1,:,0: -o map.svg") == CommandResult {
+      exit_code: 0,
+      stderr: "plane: strike 090.0°, dip 90.0° S; it faces 180.0° (S)\n{origin_warning}"
+        + "clean: 3 cropped, 0 stray, 0 thinned\n"
+        + "mesh: 4 triangles on 5 of the 8 points\ndepth: -100 to +400 mm, with 6 levels\n",
+    }
+  })
+}
+
+test "a point stays if it's in any keep box and no cut box, in the file's unit" with scenarios {
+  points = "-100 1000 0\n100 1000 0\n100 1000 200\n-100 1000 200\n0 950 100\n"
+  boxes = each(
+    "--keep :0,:,: --cut 50:50,:900,: --keep 0:100,:,:",
+    "--cut :,:900,: --cut 500:,:,: --cut 50:50,:,:",
+  )
+  with_scan("{points}50 900 50\n500 1100 100\n", () => {
+    ran = run_command("face.xyz 100 --units cm {boxes} -o map.svg")
+    expect ran.exit_code == 0 and ran.stderr.contains("clean: 2 cropped, 0 stray, 0 thinned\n")
+    expect ran.stderr.contains("depth: -100 to +400 mm")
+  })
+}
+
+test "a wrong box is refused, and its option is named" with scenarios {
+  (option, box) = (each("--keep", "--cut"), each(":,:,2:1", ":,:", "-inf:,:,:", ":nan,:,:", "''"))
+  with_scan(wall, () => {
+    ran = run_command("face.xyz 100 {option} {box}")
+    expect ran.exit_code == 2 and ran.stdout == "" and ran.stderr.contains("relief: {option} ")
+  })
+}
+
+test "a count and damaged lines are judged on the whole file, whatever is cropped" with scenarios {
+  (points, message) = each(
+    ("9\n{ground}{wall}", "the file seems cut short: its header's count is 9, but it has 8 points"),
+    (
+      "{wall}0 8 -1e9\n",
+      "line 6: a coordinate must be a finite number within 100,000 km of the origin",
+    ),
+  )
+  expect_refusal(points, "100 --keep :,:,0:", refusal(1, message))
+}
