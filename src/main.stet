@@ -226,7 +226,7 @@ fn run(options: Options) {
   claim before io.reader(path) { path == options.points.path() }
 
   // The map's levels are for the interval that was asked for.
-  claim before svg.write(_, _, _, relief, _) { relief.interval == options.interval.units }
+  claim before svg.write(_, _, _, _, relief, _) { relief.interval == options.interval.units }
 
   refuse_overwriting(options)
   scanned = read_scan(options.points.path(), options.units)
@@ -248,7 +248,7 @@ fn run(options: Options) {
   title = name.cut_last('/').1 else name
   io.save_or_print(
     options.out?.path(),
-    add => svg.write(title, face, surface, relief, add),
+    add => svg.write(title, selection, face, surface, relief, add),
   ) catch e {
     fail Failure.write_failed("can't write the map: {e}")
   }

@@ -6,7 +6,10 @@ import server/scenarios {
 }
 import ./made_up_rock { Rock, columns, rows }
 import ./printed_headings { read_headings, read_title }
-import ./printed_map { Pixel, PrintedMap, distance_to_lines, number, read_map, redness }
+import ./printed_map {
+  Pixel, PrintedMap, after, all_after, attribute, before, content, distance_to_lines, group, number,
+  read_map, redness,
+}
 
 // A 2 m square that faces south, 10 m north of the scanner. Its middle bulges by 250 mm.
 const pyramid = "-1 10 0\n1 10 0\n1 10 2\n-1 10 2\n0 9.75 1\n"
@@ -677,4 +680,36 @@ test "a count and damaged lines are judged on the whole file, whatever is croppe
     ),
   )
   expect_refusal(points, "100 --keep :,:,0:", refusal(1, message))
+}
+
+test "the map says how many points were kept, just when cleaning was asked for" with scenarios {
+  with_scan("{ground.repeat(400)}{wall.repeat(201)}", () => {
+    expect run_command("face.xyz 100 --keep :,:,0:").stdout
+      .contains(">Cleaned: 1,005 of 2,205 points kept<")
+
+    idle = run_command("face.xyz 100 {each("--keep :,:,:", "--cut 9:,:,:")}")
+    expect idle.stdout.contains(">Cleaned: 2,205 of 2,205 points kept<")
+    expect idle.stderr.contains("\nclean: 0 cropped, 0 stray, 0 thinned\nmesh: ")
+
+    plain = run_command("face.xyz 100")
+    expect not plain.stdout.contains("Cleaned") and not plain.stderr.contains("clean")
+  })
+}
+
+// The captions of the scale bar and the key are the lowest things on the page. Type of 13 pixels
+// reaches no more than 13 above its baseline, and 4 below it.
+test "that note is on the page and below all else, on a map of any shape" with scenarios {
+  with_scan(each(wall, tall_wall, "-90 10 0\n90 10 0\n0 10 0.1\n"), () => {
+    map = run_command("face.xyz 100 --keep :,:,:").stdout.replace("'", "\"")
+    note = after(map, `id="cleaned"`)
+    baseline = number(attribute(note, "y"))
+    expect content(note).starts_with("Cleaned: ") and attribute(note, "x") == "50"
+    expect baseline + 4.0 < number(attribute(map, "height"))
+    expect baseline - 13.0 > read_map(map).corners().1.y
+
+    footer = group(map, each("scale-bar", "key"))
+    top = number(after(before(after(footer, "translate("), ")"), " "))
+    offsets = all_after(footer, " y=\"").map(rest => number(before(rest, "\"")))
+    expect offsets.size >= 3 and offsets.all(offset => top + offset + 4.0 < baseline - 13.0)
+  })
 }

@@ -1,5 +1,6 @@
 // Draws the relief map.
 import markup
+import ./cleaning { Selection }
 import ./contours { Contour }
 import ./delaunay { Surface }
 import ./grid { Micrometres }
@@ -61,7 +62,14 @@ fn Relief.is_index(self, level: Int) -> Bool {
 const ink = "#33302b"
 
 // The map goes out a contour at a time, since a fine interval can make it very large.
-pub fn write<E>(title: Str, face: Face, surface: Surface, relief: Relief, add: fn([u8]) fails E) {
+pub fn write<E>(
+  title: Str,
+  selection: Selection,
+  face: Face,
+  surface: Surface,
+  relief: Relief,
+  add: fn([u8]) fails E,
+) {
   proved require surface.mesh.has_depth_range(relief.low, relief.high)
 
   // Each of the levels is drawn once, in order, and nothing else is drawn as a contour.
@@ -102,6 +110,7 @@ pub fn write<E>(title: Str, face: Face, surface: Surface, relief: Relief, add: f
   add(line_of(draw_labels(placed)))
   add(line_of(scale_bar(sheet)))
   add(line_of(key(relief, sheet)))
+  if selection.is_cleaned { add(line_of(cleaning_note(selection, sheet))) }
   add("</svg>\n")
 }
 
@@ -200,6 +209,14 @@ fn scale_bar(sheet: Sheet) -> Html {
     <text y="32" text-anchor="middle">0</text>
     <text x="{pixels(width)}" y="32" text-anchor="middle">{caption}</text>
     </g>
+    """
+}
+
+// This is in the margin under the scale bar, so a cleaned map has the same layout as any other.
+fn cleaning_note(selection: Selection, sheet: Sheet) -> Html {
+  (kept, total) = (selection.kept.size.with_commas(), selection.total.with_commas())
+  """
+    <text id="cleaned" x="{pixels(margin)}" y="{pixels(sheet.footer_y() + 55.0)}">Cleaned: {kept} of {total} points kept</text>
     """
 }
 
