@@ -79,13 +79,24 @@ fn read_scan(path: Path, unit: scan.Unit) -> Scan {
   scanned
 }
 
+// A wrong box or unit often leaves nothing, so after cleaning this says where the points are.
+fn unmappable(reason: Str, scanned: Scan, selection: Selection) -> Failure {
+  if not selection.is_cleaned { return :bad_scan(reason) }
+
+  left = "{selection.kept.size.with_commas()} of {selection.total.with_noun("point", "points")}"
+  whole = Region.around(scanned.points)
+  :bad_scan("{reason}. Cleaning left {left}. The whole file is within --keep {whole}")
+}
+
 fn find_face(scanned: Scan, selection: Selection, facing: orientation.Bearing?) -> Face {
   points = selection.kept.map(i => scanned.points[i])
   fitted = plane.fit(points, scanned.unit) catch e {
-    fail Failure.bad_scan(match e {
+    reason = match e {
       :too_few_points => "a plane needs at least three points"
       :on_one_line => "the points are all on one line, so no plane fits them best"
-    })
+    }
+
+    fail unmappable(reason, scanned, selection)
   }
 
   orientation.find_outside(fitted, points, scanned.unit, facing) catch _ {
@@ -104,7 +115,7 @@ fn find_surface(scanned: Scan, selection: Selection, frame: Frame, max_gap: Leng
   surface = delaunay.triangulate(spots, selection.kept, max_gap?.units)
   if surface.mesh.triangles.is_empty() {
     limit = if max_gap is none { "" } else { " whose sides are within --max-gap" }
-    fail Failure.bad_scan("the points make no triangle{limit}")
+    fail unmappable("the points make no triangle{limit}", scanned, selection)
   }
 
   surface

@@ -713,3 +713,48 @@ test "that note is on the page and below all else, on a map of any shape" with s
     expect offsets.size >= 3 and offsets.all(offset => top + offset + 4.0 < baseline - 13.0)
   })
 }
+
+fn too_little_left(reason: Str, left: Str, box: Str) -> CommandResult {
+  refusal(1, "{reason}. Cleaning left {left}. The whole file is within --keep {box}")
+}
+
+const too_few = "a plane needs at least three points"
+
+const wall_on_grid = """
+  432099 5100210 900
+  432101 5100210 900
+  432101 5100210 902
+  432099 5100210 902
+  432100 5100209.5 901
+
+  """
+
+test "if too little is left, the refusal says how much, and where the points are" with scenarios {
+  (options, reason, left) = each(
+    ("--keep -1:1,9:11,0:2", too_few, 0),
+    ("--cut :,:,901:", too_few, 2),
+    (
+      "--cut :,:5100209.5,: --max-gap 2500",
+      "the points make no triangle whose sides are within --max-gap",
+      4,
+    ),
+  )
+  box = "432099:432101,5100209.5:5100210,900:902"
+  expect_refusal(wall_on_grid, "100 {options}", too_little_left(reason, "{left} of 5 points", box))
+}
+
+test "so it does if what's left is on one line, or the file had no points" with scenarios {
+  on_line = "the points are all on one line, so no plane fits them best"
+  (points, expected) = each(
+    ("{wall}0 10 0\n", too_little_left(on_line, "3 of 6 points", "-1:1,9.5:10,0:2")),
+    ("", too_little_left(too_few, "0 of 0 points", ":,:,:")),
+  )
+  expect_refusal(points, "100 --keep :,:,:0", expected)
+}
+
+test "the box in that refusal keeps the whole file when it's given back" with scenarios {
+  with_scan("-1e-7 10.123456789012345 -0\n1 10 1e-300\n0.3 9.87654321987 2.000000001\n", () => {
+    box = after(run_command("face.xyz 100 --cut :,:,:").stderr, "--keep ")
+    expect run_command("face.xyz 100 --keep {box.trim()}").stderr.contains("clean: 0 cropped")
+  })
+}

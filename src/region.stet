@@ -1,4 +1,5 @@
 // The boxes that crop a scan. They're in the file's coordinates and unit.
+import extra/space
 import ./scan { Point }
 
 // Both ends are included, and an end that's none has no limit.
@@ -32,6 +33,20 @@ fn read_range(text: Str) -> Range? {
 // The ends have all their digits, so that they're read back exactly.
 fn range_text(range: Range) -> Text {
   "{range.low.map(end => "{end}") else ""}:{range.high.map(end => "{end}") else ""}"
+}
+
+// Returns the smallest box that holds the points. If there are none, it has no limits.
+pub fn Region.around(points: [Point]) -> Region {
+  if points.is_empty() {
+    return Region { east: Range {}, north: Range {}, up: Range {} }
+  }
+
+  space.Bounds { low, high } = space.Bounds.from_points(points)
+  Region {
+    east: Range { low: low.x, high: high.x },
+    north: Range { low: low.y, high: high.y },
+    up: Range { low: low.z, high: high.z },
+  }
 }
 
 pub fn Region.holds(self, point: Point) -> Bool {

@@ -47,3 +47,15 @@ test "a box includes its ends, and nothing beyond them" {
     )
   )
 }
+
+test "the box around some points, once printed and read back, holds them all and is tight" (
+  drawn: List<(F64, F64, F64)>,
+) {
+  points = drawn.map(((x, y, z)) => vec3(x, y, z)).filter(point => point.is_finite())
+  region = box("{Region.around(points)}")
+  expect points.all(point => region.holds(point))
+  for axis, range in [region.east, region.north, region.up] {
+    coordinates = points.map(point => point.component(axis))
+    expect range == Range { low: coordinates.min(), high: coordinates.max() }
+  }
+}
