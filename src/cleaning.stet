@@ -1,6 +1,7 @@
 // Keeps track of which of a scan's points are mapped, and counts those that are left out.
 import ./region { Region }
-import ./scan { Point }
+import ./scan { Point, Unit }
+import ./strays { place_of }
 
 // `kept` has indexes of the scan's points, in the file's order. `is_cleaned` says whether any
 // cleaning was asked for, even if it left nothing out.
@@ -25,6 +26,14 @@ pub fn Selection.crop(edit self, points: [Point], keep: [Region], cut: [Region])
 
 fn survives_crop(point: Point, keep: [Region], cut: [Region]) -> Bool {
   not cut.any(box => box.holds(point)) and (keep.is_empty() or keep.any(box => box.holds(point)))
+}
+
+// The radius is in micrometres.
+pub fn Selection.drop_strays(edit self, points: [Point], unit: Unit, radius: strays.Radius) {
+  found = strays.find(@kept.map(i => place_of(points[i], unit)), radius)
+  before = @kept.size
+  @kept.retain(i => not found.has(place_of(points[i], unit)))
+  @stray += before - @kept.size
 }
 
 pub fn Selection.counts(self) -> Text {

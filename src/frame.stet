@@ -1,7 +1,7 @@
 // Turns points between the scanner's coordinates and the frame in which the fitted plane lies flat.
 import vectors { vec3 }
 import extra/space
-import ./grid { Micrometres, Spot }
+import ./grid { Spot, nearest }
 import ./orientation
 import ./plane { Plane }
 import ./scan { Point, Unit }
@@ -30,8 +30,4 @@ pub fn Frame.flatten(self, point: Point) -> Spot {
 pub fn Frame.turn_back(self, spot: Spot) -> Point {
   flat = vec3(F64(spot.x), F64(spot.y), F64(spot.depth))
   @to_scanner.transform_point(flat / @unit.micrometres)
-}
-
-fn nearest(micrometres: F64) -> Micrometres {
-  micrometres.round().to_int(-(1 << 61), 1 << 61) else panic("coordinates were checked when read")
 }

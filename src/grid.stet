@@ -5,6 +5,10 @@ import big
 // The bound leaves room for the product of two differences in an i128.
 pub type Micrometres = Int where -(1 << 61) <= it <= 1 << 61
 
+pub fn nearest(micrometres: F64) -> Micrometres {
+  micrometres.round().to_int(-(1 << 61), 1 << 61) else panic("coordinates were checked when read")
+}
+
 // As someone who faces the rock sees it, x is to the right, y is up the face, and depth is toward
 // them. So a bulge has a positive depth, and a hollow a negative one.
 pub data Spot { x: Micrometres, y: Micrometres, depth: Micrometres = 0 }

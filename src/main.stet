@@ -27,6 +27,7 @@ data Options {
   facing: orientation.Bearing?,  // roughly the bearing that the face looks out toward
   keep: List<Region>,            // map only the points in these boxes, such as -3:4.5,:,0.2:
   cut: List<Region>,             // leave out the points in these boxes
+  strays: Length?,               // drop points that have fewer than four others this near
 }
 
 Options is cli.Cli {
@@ -37,10 +38,13 @@ Options is cli.Cli {
   units as "--units",
   facing as "--facing DEGREES",
   keep as "--keep BOX",
-  cut as "--cut BOX"
+  cut as "--cut BOX",
+  strays as "--strays MM"
 }
 
-fn Options.asks_for_cleaning(self) -> Bool { not @keep.is_empty() or not @cut.is_empty() }
+fn Options.asks_for_cleaning(self) -> Bool {
+  not @keep.is_empty() or not @cut.is_empty() or @strays is not none
+}
 
 // Files are changed only by the saves in `run`, which has a claim about them.
 claim never uses files except [files.read, io.save_or_print]
@@ -243,6 +247,10 @@ fn run(options: Options) {
   scanned = read_scan(options.points.path(), options.units)
   var selection = Selection.new(scanned.points.size, options.asks_for_cleaning())
   selection.crop(scanned.points, options.keep, options.cut)
+  if options.strays is some(radius) {
+    selection.drop_strays(scanned.points, scanned.unit, radius.units)
+  }
+
   face = find_face(scanned, selection, options.facing)
   frame = Frame.new(face.plane, scanned.unit)
   surface = find_surface(scanned, selection, frame, options.max_gap)

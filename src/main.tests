@@ -758,3 +758,47 @@ test "the box in that refusal keeps the whole file when it's given back" with sc
     expect run_command("face.xyz 100 --keep {box.trim()}").stderr.contains("clean: 0 cropped")
   })
 }
+
+test "missed returns are strays, however many there are, and each is counted" with scenarios {
+  with_scan("0 0 0\n0 0 0\n{wall_on_grid}{"0 0 0\n".repeat(4)}", () => {
+    ran = run_command("face.xyz 100 --strays 3000 --facing 180 --mesh mesh.obj -o map.svg")
+    expect ran == CommandResult {
+      exit_code: 0,
+      stderr: "plane: strike 090.0°, dip 90.0° S; it faces 180.0° (S)\n"
+        + "clean: 0 cropped, 6 stray, 0 thinned\n"
+        + "mesh: 4 triangles on 5 of the 11 points\ndepth: -100 to +400 mm, with 6 levels\n",
+    }
+  })
+}
+
+// Its diagonals are exactly 500 mm, though not as floats, and each corner needs its opposite.
+const slab = "0.1 10 0.7\n0.4 10 0.7\n0.4 10 1.1\n0.1 10 1.1\n0.25 9.95 0.9\n"
+
+test "exactly the distance away is within it, and a cropped point is nobody's neighbour"
+    with scenarios {
+  with_scan(slab, () => {
+    ran = run_command("face.xyz 10 --strays 500 -o map.svg")
+    expect ran.exit_code == 0 and ran.stderr.contains("0 stray") and ran.stderr.contains("+40 mm")
+
+    box = "0.1:0.4,9.95:10,0.7:1.1"
+    expect run_command("face.xyz 10 --strays 499.999")
+      == too_little_left(too_few, "1 of 5 points", box)
+    expect run_command("face.xyz 10 --strays 500 --cut :,:9.95,:")
+      == too_little_left(too_few, "0 of 5 points", box)
+  })
+}
+
+test "the distance is in millimetres, whatever the file's unit" with scenarios {
+  with_scan(slab, () => {
+    expect run_command("face.xyz 10 --units ft --strays 152.4").exit_code == 0
+    expect run_command("face.xyz 10 --units ft --strays 152.399").exit_code == 1
+  })
+}
+
+// With the far point, the origin would be within the rock's relief, so the side would be a guess.
+test "the open side comes from the points that remain" with scenarios {
+  with_scan("{wall}0 90 1\n", () => {
+    ran = run_command("face.xyz 100 {each("--strays 3000", "--cut :,11:,:")}")
+    expect ran.stderr.contains("faces 180.0° (S)\n{origin_warning}")
+  })
+}
