@@ -1,7 +1,9 @@
 // Keeps track of which of a scan's points are mapped, and counts those that are left out.
+import ./frame { Frame }
 import ./region { Region }
 import ./scan { Point, Unit }
 import ./strays { place_of }
+import ./thinning
 
 // `kept` has indexes of the scan's points, in the file's order. `is_cleaned` says whether any
 // cleaning was asked for, even if it left nothing out.
@@ -34,6 +36,13 @@ pub fn Selection.drop_strays(edit self, points: [Point], unit: Unit, radius: str
   before = @kept.size
   @kept.retain(i => not found.has(place_of(points[i], unit)))
   @stray += before - @kept.size
+}
+
+// The side is in micrometres.
+pub fn Selection.thin(edit self, points: [Point], frame: Frame, side: thinning.Side) {
+  middles = thinning.middles(@kept.map(i => frame.flatten(points[i])), side)
+  @thinned += @kept.size - middles.size
+  @kept = middles.map(at => @kept[at])
 }
 
 pub fn Selection.counts(self) -> Text {

@@ -28,6 +28,7 @@ data Options {
   keep: List<Region>,            // map only the points in these boxes, such as -3:4.5,:,0.2:
   cut: List<Region>,             // leave out the points in these boxes
   strays: Length?,               // drop points that have fewer than four others this near
+  thin: Length?,                 // keep one point in each square of this side
 }
 
 Options is cli.Cli {
@@ -39,11 +40,12 @@ Options is cli.Cli {
   facing as "--facing DEGREES",
   keep as "--keep BOX",
   cut as "--cut BOX",
-  strays as "--strays MM"
+  strays as "--strays MM",
+  thin as "--thin MM"
 }
 
 fn Options.asks_for_cleaning(self) -> Bool {
-  not @keep.is_empty() or not @cut.is_empty() or @strays is not none
+  not @keep.is_empty() or not @cut.is_empty() or @strays is not none or @thin is not none
 }
 
 // Files are changed only by the saves in `run`, which has a claim about them.
@@ -253,6 +255,8 @@ fn run(options: Options) {
 
   face = find_face(scanned, selection, options.facing)
   frame = Frame.new(face.plane, scanned.unit)
+  if options.thin is some(side) { selection.thin(scanned.points, frame, side.units) }
+
   surface = find_surface(scanned, selection, frame, options.max_gap)
   relief = find_relief(surface, options.interval)
 

@@ -802,3 +802,80 @@ test "the open side comes from the points that remain" with scenarios {
     expect ran.stderr.contains("faces 180.0° (S)\n{origin_warning}")
   })
 }
+
+// Each quarter of this wall has four points in one square, and one in the next square out.
+const rough_wall = """
+  -0.6 9.7 0.1\n-0.7 10 0.2\n-0.8 9.92 0.4\n-0.9 9.98 0.3\n-1.5 9.65 0.5
+  -0.6 9.7 1.9\n-0.7 10 1.8\n-0.8 9.92 1.6\n-0.9 9.98 1.7\n-1.5 9.65 1.5
+  0.6 9.7 0.1\n0.7 10 0.2\n0.8 9.92 0.4\n0.9 9.98 0.3\n1.5 9.65 0.5
+  0.6 9.7 1.9\n0.7 10 1.8\n0.8 9.92 1.6\n0.9 9.98 1.7\n1.5 9.65 1.5
+
+  """
+
+// The numbers of the points that the mesh's triangles use, in order.
+fn corners_of(mesh: Str) -> List<Int> {
+  faces = mesh.lines().filter_map(line => line.strip_prefix("f "))
+  Set.of(faces.flat_map(face => face.words().filter_map(word => word.to_int()))).keys().sorted()
+}
+
+test "thinning keeps each square's middle point, and doesn't fit the plane again" with scenarios {
+  with_scan(rough_wall, () => {
+    ran = run_command("face.xyz 100 --thin 1000 -o map.svg --mesh face.obj")
+    expect ran.exit_code == 0 and ran.stderr.contains("clean: 0 cropped, 0 stray, 12 thinned\n")
+    expect ran.stderr.ends_with("8 of the 20 points\ndepth: -70 to +200 mm, with 3 levels\n")
+    expect corners_of(read_file("face.obj") else "") == [3, 5, 8, 10, 13, 15, 18, 20]
+  })
+}
+
+// The mean is the fifth point. The square above it and to its right has points 5, 6, 8 and 9.
+test "the squares have a corner at the mean, and own their left and bottom edges as mapped"
+    with scenarios {
+  (facing, kept) = each((180, [1, 3, 7, 8]), (0, [2, 3, 7, 9]))
+  lines = List.filled_by(9, i => "{100.3 + F64(i % 3)} 10 {7.7 + F64(i / 3)}\n")
+  with_scan(lines.join(""), () => {
+    expect run_command("face.xyz 100 --thin 2000 --facing {facing} --mesh face.obj").exit_code == 0
+    expect corners_of(read_file("face.obj") else "") == kept
+  })
+}
+
+test "the limit on levels goes by what's mapped, and --max-gap applies afterwards" with scenarios {
+  with_scan(rough_wall, () => {
+    expect run_command("face.xyz 0.3") == too_many_levels("1,167")
+    expect run_command("face.xyz 0.3 --thin 1000").stderr.ends_with("with 900 levels\n")
+
+    expect run_command("face.xyz 100 --max-gap 900").exit_code == 0
+    reason = "the points make no triangle whose sides are within --max-gap"
+    expect run_command("face.xyz 100 --max-gap 900 --thin 1000")
+      == too_little_left(reason, "8 of 20 points", "-1.5:1.5,9.65:10,0.1:1.9")
+  })
+}
+
+test "thinning may leave no triangle, or be given no plane" with scenarios {
+  (points, expected) = each(
+    (
+      "0 10 0\n1 10 1\n9 10 8\n8 10 9\n",
+      too_little_left("the points make no triangle", "2 of 4 points", "0:9,10:10,0:9"),
+    ),
+    ("1 2 3\n", too_little_left(too_few, "1 of 1 point", "1:1,2:2,3:3")),
+  )
+  expect_refusal(points, "100 --thin 9000", expected)
+}
+
+test "both distances refuse the numbers that --max-gap does" with scenarios {
+  option = each("--strays", "--thin")
+  distance = each("0", "-5", "0.0001", "ten", "nan", "9223372036854776")
+  with_scan(wall, () => {
+    message = run_command("face.xyz 100 --max-gap {distance}").stderr.replace("--max-gap", option)
+    expect run_command("face.xyz 100 {option} {distance}")
+      == CommandResult { exit_code: 2, stderr: message }
+  })
+}
+
+// The wall's points are all more than a metre apart.
+test "and they take the ones that it takes, from the least to the greatest" with scenarios {
+  (distance, strays_exit_code) = each(("0.001", 1), ("1e3", 1), ("9223372036854775.807", 0))
+  with_scan(wall, () => {
+    expect run_command("face.xyz 100 --strays {distance}").exit_code == strays_exit_code
+    expect run_command("face.xyz 100 --thin {distance}").exit_code == 0
+  })
+}
