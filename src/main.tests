@@ -1,5 +1,6 @@
 // These tests run the real main on a simulated machine.
 import file_details
+import random
 import vectors { Vec2, vec2 }
 import server/scenarios {
   CommandResult, check_all_or_nothing, main_host, read_file, run_command, write_file,
@@ -877,5 +878,75 @@ test "and they take the ones that it takes, from the least to the greatest" with
   with_scan(wall, () => {
     expect run_command("face.xyz 100 --strays {distance}").exit_code == strays_exit_code
     expect run_command("face.xyz 100 --thin {distance}").exit_code == 0
+  })
+}
+
+// A rough wall in whole centimetres, with copies, missed returns, dust and a point at the limit.
+fn raw_points(seed: Int) -> List<[Int; 3]> {
+  var rng = random.new(seed)
+  var points = List.filled_by(90, _ => {
+    [rng.between(-5, 5), 1_000 + rng.below(3), rng.between(-4, 4)]
+  })
+
+  points.append(List.filled_by(6, _ => [rng.between(-9, 9), 990 + rng.below(9), rng.below(9)]))
+  points.append(List.filled(6, [0, 0, 0]))
+  points.push([10_000_000_000, -10_000_000_000, 10_000_000_000])
+  rng.shuffle(edit points)
+  points
+}
+
+fn file_of(points: [[Int; 3]]) -> Text { points.map(p => "{p[0]} {p[1]} {p[2]}\n").join("") }
+
+fn lines_of(kind: Str, mesh: Text?) -> List<List<F64>> {
+  (mesh else "").lines()
+    .filter_map(line => line.strip_prefix(kind))
+    .map(line => line.words().map(number))
+}
+
+test "cropped and stray points have no effect on the map, but are counted, and listed in the mesh" (
+  seed: u32,
+) with scenarios {
+  points = raw_points(seed)
+  uncropped = List.filled_by(points.size, i => Int(i)).filter(i => {
+    [east, _, up] = points[i]
+    (east <= 3 or up >= 0) and not (-1 <= east <= 0 and up == 1)
+  })
+
+  places = Set.of(uncropped.map(i => points[i])).keys()
+  left = uncropped.filter(i => {
+    near = places.count(
+      place => [0, 1, 2].sum(axis => F64(place[axis] - points[i][axis]).powi(2)) <= 9.0
+    )
+    near - 1 >= 4
+  })
+
+  options = "5 --units cm --mesh face.obj {each("", "--thin 25", "--thin 15 --max-gap 30")}"
+  with_scan(file_of(left.map(i => points[i])), () => {
+    plain = run_command("face.xyz {options}")
+    plain_faces = lines_of("f ", read_file("face.obj"))
+    write_file("face.xyz", file_of(points))
+    cleaned =
+      run_command("face.xyz {options} --keep :3,:,: --keep :,:,0: --cut -1:0,:,1:1 --strays 30")
+    expect plain.exit_code == 0 and cleaned.exit_code == 0
+
+    drawings = [plain.stdout, cleaned.stdout].map(
+      map => map.lines().filter(line => not line.contains("Cleaned")).join("\n")
+    )
+    expect drawings[0] == drawings[1]
+    expect lines_of("f ", read_file("face.obj")) == plain_faces.map(
+      face => face.map(corner => F64(left[(corner.to_int() else panic("it's whole")) - 1] + 1))
+    )
+
+    vertices = lines_of("v ", read_file("face.obj"))
+    expect vertices.size == points.size
+    for i, vertex in vertices {
+      expect [0, 1, 2].sum(axis => (vertex[axis] - F64(points[i][axis])).powi(2)).sqrt() <= 0.001
+    }
+
+    kept = number(before(after(cleaned.stdout, "Cleaned: "), " of 103 points"))
+    (cropped, stray) = (points.size - uncropped.size, uncropped.size - left.size)
+    expect cleaned.stderr.contains(
+      "clean: {cropped} cropped, {stray} stray, {F64(left.size) - kept} thinned\n"
+    )
   })
 }
