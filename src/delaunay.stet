@@ -2,7 +2,7 @@
 // spot at a time, and flips sides until no triangle's circle has a spot inside it.
 import splitmix
 import ./grid { Spot, is_in_circle, turn }
-import ./mesh { Draft, Mesh, Triangle, is_kept }
+import ./mesh { Draft, Mesh, Triangle, is_kept, uses_only }
 
 // A side that has a triangle only on its left.
 pub data Edge { from: Int, to: Int }
@@ -15,11 +15,14 @@ pub data Surface { mesh: Mesh, rim: List<Edge> }
 // longer than `max_gap` micrometres are left out, since they span sky or rock that wasn't scanned.
 pub fn triangulate(take spots: List<Spot>, chosen: [Int], max_gap: Int? = none) -> Surface {
   claim result.mesh.spots == old spots
+  claim uses_only(result.mesh.triangles, chosen)
 
   order = insertion_order(spots, chosen)
   var builder = Builder { draft: Draft.new(spots), twins: [no_twin, no_twin, no_twin] }
   var recent = 0
   for spot in order {
+    invariant uses_only(builder.draft.triangles, chosen)
+
     recent = builder.locate(spot, recent)
     builder.insert(spot, recent)
   }
@@ -61,6 +64,12 @@ fn Builder.corners(self, triangle: Triangle) -> (Spot, Spot, Spot) {
 }
 
 fn Builder.insert(edit self, spot: Int, at: Int) {
+  claim every chosen: List<Int> {
+    if uses_only(old @draft.triangles, chosen) and chosen.has(spot) {
+      uses_only(@draft.triangles, chosen)
+    }
+  }
+
   p = @draft.spots[spot]
   (a, b, c) = @corners(@draft.triangles[at])
   if p.is_over(a) or p.is_over(b) or p.is_over(c) { return }
@@ -80,6 +89,10 @@ fn Builder.insert(edit self, spot: Int, at: Int) {
 
 // The new spot is this triangle's corner a, so only the opposite side can need a flip.
 fn Builder.flip_if_needed(edit self, at: Int) {
+  claim every chosen: List<Int> {
+    if uses_only(old @draft.triangles, chosen) { uses_only(@draft.triangles, chosen) }
+  }
+
   twin = @twins[3 * at + 1]
   if twin == no_twin { return }
 
@@ -121,6 +134,8 @@ fn Builder.rim(self, max_gap: Int?) -> List<Edge> {
 // even on a scanner's regular grid. A round follows a Hilbert curve, which keeps walks short.
 // Spots with the same x and y have the same rank, so the outermost stays first.
 fn insertion_order(spots: [Spot], chosen: [Int]) -> List<Int> {
+  claim every i in result { chosen.has(i) }
+
   var reach = 0
   for i in chosen { reach = max(reach, max(spots[i].x.abs(), spots[i].y.abs())) }
   cell = 2 * reach / (1 << curve_bits) + 1

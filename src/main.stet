@@ -2,11 +2,11 @@
 import cli
 import io
 import system
-import ./cleaning { Selection }
+import ./cleaning { Selection, is_wanted }
 import ./delaunay { Surface }
 import ./frame { Frame }
 import ./levels { depth_text }
-import ./mesh { Mesh }
+import ./mesh { Mesh, uses_only }
 import ./obj
 import ./orientation { Face }
 import ./plane
@@ -95,6 +95,11 @@ fn unmappable(reason: Str, scanned: Scan, selection: Selection) -> Failure {
 }
 
 fn find_face(scanned: Scan, selection: Selection, facing: orientation.Bearing?) -> Face {
+  // The plane and its side come from the points that are kept, and from no others.
+  spec remaining = selection.kept.map(i => scanned.points[i])
+  claim before plane.fit(given, _) { identical(given, remaining) }
+  claim before orientation.find_outside(_, given, _, _) { identical(given, remaining) }
+
   points = selection.kept.map(i => scanned.points[i])
   fitted = plane.fit(points, scanned.unit) catch e {
     reason = match e {
@@ -116,6 +121,8 @@ fn find_surface(scanned: Scan, selection: Selection, frame: Frame, max_gap: Leng
     result.mesh.spots.size == scanned.points.size
       and every i, point in scanned.points { result.mesh.spots[i] == frame.flatten(point) }
   }
+
+  claim if succeeds { uses_only(result.mesh.triangles, selection.kept) }
 
   spots = scanned.points.map(point => frame.flatten(point))
   surface = delaunay.triangulate(spots, selection.kept, max_gap?.units)
@@ -233,10 +240,16 @@ fn run(options: Options) {
     }
   }
 
-  // Nothing is saved or printed until the scan and its levels have both been accepted, and neither
-  // is refused after that.
-  claim before io.save_or_print(_, _) { read_scan returned _ and find_relief returned _ }
-  claim if read_scan failed or find_relief failed {
+  // Nothing is saved or printed until the scan, its plane, its triangles and its levels have all
+  // been accepted, and none is refused after that.
+  claim before io.save_or_print(_, _) {
+    read_scan returned _
+      and find_face returned _
+      and find_surface returned _
+      and find_relief returned _
+  }
+
+  claim if read_scan failed or find_face failed or find_surface failed or find_relief failed {
     io.save_or_print never called and svg.write never called
   }
 
@@ -244,6 +257,47 @@ fn run(options: Options) {
 
   // The map's levels are for the interval that was asked for.
   claim before svg.write(_, _, _, _, relief, _) { relief.interval == options.interval.units }
+
+  // No point that the boxes rule out goes into the fit.
+  claim before find_face(source, fitted, _) {
+    last read_scan returned whole
+      and identical(source, whole)
+      and every i in fitted.kept { is_wanted(whole.points[i], options.keep, options.cut) }
+  }
+
+  // Unless strays are dropped, all the others do.
+  claim before find_face(source, fitted, _) {
+    every i, point in source.points {
+      if options.strays is none and is_wanted(point, options.keep, options.cut) {
+        fitted.kept.has(i)
+      }
+    }
+  }
+
+  // The map's counts are of the whole file, and its triangles use only points that count as kept.
+  // Each of those was in the fit.
+  claim before svg.write(_, counted, _, drawn, _, _) {
+    last read_scan returned whole
+      and counted.total == whole.points.size
+      and uses_only(drawn.mesh.triangles, counted.kept)
+      and last find_face(_, fitted, _) returned _
+      and every i in counted.kept { fitted.kept.has(i) }
+  }
+
+  // Nor does the mesh file have any other triangles.
+  claim before save_mesh(_, saved, _, _) {
+    last find_surface returned found and identical(saved, found.mesh)
+  }
+
+  // Nothing is left out unless that was asked for.
+  claim before find_surface(source, chosen, _, _) {
+    if options.keep.size == 0
+        and options.cut.size == 0
+        and options.strays is none
+        and options.thin is none {
+      chosen.kept.size == source.points.size and not chosen.is_cleaned
+    }
+  }
 
   refuse_overwriting(options)
   scanned = read_scan(options.points.path(), options.units)

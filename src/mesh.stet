@@ -45,6 +45,13 @@ pub type Draft { pub readonly spots: List<Spot>, pub readonly triangles: List<Tr
     if place.per > 0 { layers(@spots, @triangles, place) <= 1 }
   }
 
+// Whether every corner is one of these spots, or the scaffold's.
+pub spec fn uses_only(triangles: [Triangle], chosen: [Int]) -> Bool {
+  every t in triangles {
+    (t.a < 0 or chosen.has(t.a)) and (t.b < 0 or chosen.has(t.b)) and (t.c < 0 or chosen.has(t.c))
+  }
+}
+
 pub fn Draft.new(take spots: List<Spot>) -> Draft {
   claim result.spots == old spots
 
@@ -179,6 +186,7 @@ pub fn Mesh.depth_range(self) -> (Micrometres, Micrometres) {
 // Takes the scaffold away, along with any triangles that have a side longer than `max_gap`.
 pub fn Draft.finish(take self, max_gap: Int?) -> Mesh {
   claim result.spots == old @spots
+  claim every t in result.triangles { (old @triangles).has(t) }
 
   triangles = @triangles.filter(triangle => is_kept(@spots, triangle, max_gap))
   if triangles.any(t => turn(@spots[t.a], @spots[t.b], @spots[t.c]) == 0) {

@@ -49,10 +49,22 @@ pub fn Region.around(points: [Point]) -> Region {
   }
 }
 
+pub spec fn Region.includes(self, point: Point) -> Bool {
+  is_between(point.x, @east) and is_between(point.y, @north) and is_between(point.z, @up)
+}
+
+spec fn is_between(coordinate: F64, range: Range) -> Bool {
+  (if range.low is some(low) { low <= coordinate })
+    and (if range.high is some(high) { coordinate <= high })
+}
+
 pub fn Region.holds(self, point: Point) -> Bool {
+  claim result == @includes(point)
+
   @east.holds(point.x) and @north.holds(point.y) and @up.holds(point.z)
 }
 
 fn Range.holds(self, coordinate: F64) -> Bool {
-  (@low else coordinate) <= coordinate <= (@high else coordinate)
+  (@low.map(low => low <= coordinate) else true)
+    and (@high.map(high => coordinate <= high) else true)
 }

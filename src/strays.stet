@@ -21,8 +21,6 @@ type Cell = (Int, Int, Int)
 
 data Site { cell: Cell, place: Place }
 
-// Any two places in one cell are within the radius of each other, and any two that are within it
-// are at most two cells apart on each axis.
 fn cell_of(place: Place, radius: Radius) -> Cell {
   side = radius / 2 + 1
   (place.0.floor_div(side), place.1.floor_div(side), place.2.floor_div(side))
@@ -31,6 +29,33 @@ fn cell_of(place: Place, radius: Radius) -> Cell {
 fn is_within(a: Place, b: Place, radius: Radius) -> Bool {
   (east, north, up) = (i128(a.0 - b.0), i128(a.1 - b.1), i128(a.2 - b.2))
   east * east + north * north + up * up <= i128(radius) * radius
+}
+
+// The search's two shortcuts are safe. Any two places in one cell are within the radius of each
+// other, and any two that are within it are at most two cells apart on each axis.
+pub proof fn cells_fit_the_radius(a: Place, b: Place, radius: Radius) {
+  spec (from, to) = (cell_of(a, radius), cell_of(b, radius))
+  claim if from == to { is_within(a, b, radius) }
+  claim if is_within(a, b, radius) {
+    -2 <= from.0 - to.0 <= 2 and -2 <= from.1 - to.1 <= 2 and -2 <= from.2 - to.2 <= 2
+  }
+
+  along_one_axis(a.0, b.0, radius, radius / 2 + 1)
+  along_one_axis(a.1, b.1, radius, radius / 2 + 1)
+  along_one_axis(a.2, b.2, radius, radius / 2 + 1)
+}
+
+proof fn along_one_axis(a: Int, b: Int, radius: Int, side: Int) {
+  require radius >= 1 and side == radius / 2 + 1
+
+  spec apart = a.floor_div(side) - b.floor_div(side)
+  spec square = (a - b) * (a - b)
+  claim square >= 0
+  claim if apart == 0 { 4 * square <= radius * radius }
+  claim if square <= radius * radius { -2 <= apart <= 2 }
+
+  prove if apart == 0 { -radius <= 2 * (a - b) <= radius }
+  prove if square <= radius * radius { -radius <= a - b <= radius }
 }
 
 // The radius is in micrometres. A place that's listed several times counts once.
