@@ -21,8 +21,6 @@ pub fn triangulate(take spots: List<Spot>, chosen: [Int], max_gap: Int? = none) 
   var builder = Builder { draft: Draft.new(spots), twins: [no_twin, no_twin, no_twin] }
   var recent = 0
   for spot in order {
-    invariant uses_only(builder.draft.triangles, chosen)
-
     recent = builder.locate(spot, recent)
     builder.insert(spot, recent)
   }

@@ -76,7 +76,7 @@ proof fn winds_once(spots: [Spot], t: Triangle, place: Place) {
   (a, b, c) = (corner_at(spots, t.a), corner_at(spots, t.b), corner_at(spots, t.c))
   weights(a, b, c, place)
   product_sign(side_of(a, b, place), offset(c, place))
-  product_sign(side_of(b, c, place), offset(a, place))
+  product_sign(side_of(b, c, place), offset(a, place))  // Each side has the same step.
   product_sign(side_of(c, a, place), offset(b, place))
 }
 
