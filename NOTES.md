@@ -1,7 +1,7 @@
 # Notes
 
 ## Open questions about the spec
-None.
+- **What should `--mesh x.stl` do with a scan that's far from the origin, as on a map grid?** The ticket asks for 32-bit floats in the scan's own coordinates. At a northing of 5,000 km those are half a metre apart, which breaks rule 4, and much nearer they can turn over a thin triangle, which breaks rule 1. For now the rules win, and just those meshes are refused. Moving the STL to an origin of its own would save most of them, but it would no longer be in the scan's coordinates.
 
 ## Rules that must always hold
 1. Every triangle has three different corners, and each is one of my points. It has some area, and its corners run counterclockwise as seen from the open air.
@@ -14,8 +14,10 @@ None.
 8. Unless my `--facing` settled the side, both the map and the summary tell me that it was assumed.
 9. A run that's refused for its header, its count or its levels, or because what's left gives no plane or no triangle, prints no map, and creates or changes no file, not even the mesh.
 10. A cropped or stray point has no effect on my map. The plane, side, triangles and contours are those of a file without those points, mapped with the same `--thin` and no boxes or `--strays`.
-11. Every point that's left out by cleaning is counted once, and no triangle uses it. The mesh file still lists it, so vertex n is my point n.
+11. Every point that's left out by cleaning is counted once, and no triangle uses it. An OBJ still lists it, so vertex n is my point n.
 12. Without `--keep`, `--cut`, `--strays` or `--thin`, nothing is cleaned, and nothing is said of cleaning.
+13. An STL has the triangles that the OBJ would have, in the same order, with their corners in the same order.
+14. The mesh's format never changes my map.
 
 ## Other rules
 - The spec's "stated tolerance" is 0.01 mm.
@@ -28,7 +30,7 @@ None.
 - Without `--facing`, the open air is the side that the origin is on. The summary warns of that, and the map says "(side taken from the origin)".
 - If the origin is over 10 km away, or no further from the plane than the rock's own relief or a millimetre, the upper side is guessed. The summary warns of that, and the map says "(side guessed)". An exactly upright plane is then seen from the south, or else from the east.
 - `--facing` is refused if it's within 5° of running along the face.
-- Of several points at the same place on the map, to the micrometre, only the outermost is a vertex. The mesh file still lists them all.
+- Of several points at the same place on the map, to the micrometre, only the outermost is a vertex. An OBJ still lists them all.
 - A header, its count and damaged lines are judged on the whole file, before any cleaning.
 - A box's ends are compared with the coordinates as they were read, with no rounding to the micrometre. A box with a space in it is refused.
 - `--strays` rounds coordinates to the micrometre, and an exact half may go either way. Points that round alike are copies. Copies are one place, and stay or go together, but each is counted. Exactly MM away is within. Cropped points are nobody's neighbours, and dropping a stray never makes another.
@@ -47,5 +49,10 @@ None.
 - A header that's one whole number is a count. If the file is short of it and ends in a broken line, the refusal gives that line's number too. A cut in the last number of the last point can't be seen.
 - Fewer than three points are refused, and so are points on one line: those whose width is under a micrometre, or under a millionth of their length.
 - A heading that would reach the north mark is set in smaller type. A file name that wouldn't fit at 14 pixels also loses its middle to "…". The SVG's own title keeps the whole name.
+- The mesh's format goes by the name that's given, and not by where a link leads. So `/dev/stdout` gets an OBJ.
+- An STL is binary and little-endian. Its heading is `relief mesh, unit m`, with the unit in use, padded with spaces to 80 bytes. Its corners are the OBJ's vertices, rounded to the nearest 32-bit floats.
+- An STL is refused if that rounding would leave a corner over 0.01 mm from its scanned point, make two corners of a triangle the same, or flatten or turn over a triangle that's over 2 micrometres wide on the map. A thinner sliver is let through, as it is in an OBJ. Points that no triangle uses aren't judged. The exit code is 3, and no map or mesh is written.
+- An STL's normal has length 1, is at right angles to the corners as they're written, and is on the open-air side, even for a sliver that was turned over. A sliver that was flattened has the normal that it had before rounding.
+- With an STL, the summary's `mesh:` line ends in ", saved as STL".
 - The map and the mesh can't go to the same file or pipe. Each is saved whole or not at all, and the mesh goes first. A run that's killed while it saves may leave a hidden file beside the output, whose name ends in `.saving~`. If one name is a link to the other, which doesn't exist yet, the mesh is saved and the map is refused.
 - The map isn't printed if standard output is redirected to the scan or to the mesh's file. If standard error is redirected to the scan, the run ends with exit code 2 and no message, unless the command line itself can't be read. But `> SCAN` has the shell empty the scan before the program starts, which it can't prevent.
