@@ -31,3 +31,8 @@ pub fn Frame.turn_back(self, spot: Spot) -> Point {
   flat = vec3(F64(spot.x), F64(spot.y), F64(spot.depth))
   @to_scanner.transform_point(flat / @unit.micrometres)
 }
+
+// Turns a direction in the flat frame into the scanner's. Its length stays the same.
+pub fn Frame.turn_back_direction(self, direction: Point) -> Point {
+  @to_scanner.turn.rotate(direction)
+}
