@@ -36,3 +36,5 @@ pub fn Frame.turn_back(self, spot: Spot) -> Point {
 pub fn Frame.turn_back_direction(self, direction: Point) -> Point {
   @to_scanner.turn.rotate(direction)
 }
+
+pub fn Frame.outward(self) -> Point { @turn_back_direction(vec3(0.0, 0.0, 1.0)) }

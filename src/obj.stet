@@ -9,7 +9,7 @@ pub const tolerance_mm = 0.01
 // Even in metres, this many decimal places give micrometres.
 const places = 6
 
-fn is_within_tolerance(vertex: Point, scanned: Point, unit: Unit) -> Bool {
+pub fn is_within_tolerance(vertex: Point, scanned: Point, unit: Unit) -> Bool {
   (vertex - scanned).length() * unit.micrometres <= tolerance_mm * 1_000.0
 }
 

@@ -1,9 +1,10 @@
 // Writes the triangles as a binary STL file, whose numbers are 32-bit floats.
 import vectors { Vec3, vec3 }
 import ./frame { Frame }
-import ./grid { Spot, turn }
-import ./mesh { Mesh }
-import ./scan { Point, Unit }
+import ./grid { Spot, distance_squared, turn }
+import ./mesh { Mesh, Triangle }
+import ./obj { is_within_tolerance, tolerance_mm }
+import ./scan { Point, Scan, Unit }
 
 pub type Corner = Vec3<F32>
 
@@ -16,6 +17,59 @@ const negligible = 1e-9
 fn front_of(corners: [Corner; 3]) -> Point {
   (a, b, c) = (corners[0].to_f64(), corners[1].to_f64(), corners[2].to_f64())
   (b - a).cross(c - a).normalize_or_zero()
+}
+
+// Why 32-bit floats can't hold a mesh.
+pub type Damage = moved_point(Int) | spoiled_triangle(Triangle)
+
+// The scan's points are counted from 1, as in an OBJ.
+pub fn Damage.message(self) -> Text {
+  harm = match self {
+    :moved_point(i) => "move point {i + 1} by more than {tolerance_mm} mm"
+    :spoiled_triangle(t) =>
+      "flatten or turn over the triangle on points {t.a + 1}, {t.b + 1} and {t.c + 1}"
+  }
+
+  "STL's 32-bit numbers would {harm}. Save it as OBJ, or move the scan nearer to the origin"
+}
+
+// Returns a corner for each vertex. Those that no triangle uses won't be written, so they aren't
+// judged.
+pub fn round(vertices: [Point], mesh: Mesh, frame: Frame, scanned: Scan) -> List<Corner> {
+  require vertices.size == mesh.spots.size and vertices.size == scanned.points.size
+
+  corners = vertices.map(vertex => vertex.to_f32())
+  for t in mesh.triangles {
+    for i in [t.a, t.b, t.c] {
+      if not is_within_tolerance(corners[i].to_f64(), scanned.points[i], scanned.unit) {
+        fail Damage.moved_point(i)
+      }
+    }
+  }
+
+  outward = frame.outward()
+  for t in mesh.triangles {
+    if is_spoiled(t, corners, mesh.spots, outward) { fail Damage.spoiled_triangle(t) }
+  }
+
+  corners
+}
+
+fn is_spoiled(t: Triangle, corners: [Corner], spots: [Spot], outward: Point) -> Bool {
+  (a, b, c) = (corners[t.a], corners[t.b], corners[t.c])
+  if a == b or b == c or c == a { return true }
+
+  front_of([a, b, c]).dot(outward) <= negligible
+    and not is_sliver(spots[t.a], spots[t.b], spots[t.c])
+}
+
+// In micrometres. Even an OBJ's rounding can flatten or turn over a triangle that's this narrow,
+// and the straight edge of a gridded scan has many.
+const sliver_width = 2.0
+
+fn is_sliver(a: Spot, b: Spot, c: Spot) -> Bool {
+  longest_squared = max(distance_squared(a, b), max(distance_squared(b, c), distance_squared(c, a)))
+  F64(turn(a, b, c)) <= sliver_width * F64(longest_squared).sqrt()
 }
 
 // Rounding may have turned a sliver over. Or it may have flattened it, and then only its spots
@@ -39,7 +93,7 @@ pub fn write<E>(corners: [Corner], mesh: Mesh, frame: Frame, unit: Unit, add: fn
   add("relief mesh, unit {unit.name}".pad_end(heading_bytes))
   add(u32(mesh.triangles.size).le_bytes())
 
-  outward = frame.turn_back_direction(vec3(0.0, 0.0, 1.0))
+  outward = frame.outward()
   var record = List<u8>()
   for t in mesh.triangles {
     [a, b, c] = [corners[t.a], corners[t.b], corners[t.c]]

@@ -46,3 +46,45 @@ test "a sliver that was flattened, to a line or edge-on, has the normal that it 
   normal = read_facets(write_sliver(vec3(2.0, each(0.0, -0.001), 0.0)))[0].normal
   expect (normal - vec3(0.0, -1.0, -1.0) / 2.0.sqrt()).length() < 1e-6
 }
+
+// Rounds the mesh of these points on the south wall, which are in millimetres.
+fn round_scan(lines: Str, max_gap: Int? = none) -> List<Corner> {
+  var scanned = Scan.new(:mm)
+  for line in lines.lines() { scanned.add_line(line) }
+  frame = south_wall()
+  mesh = triangulate_all(scanned.points.map(point => frame.flatten(point)), max_gap).mesh
+  round(obj.turn_back(frame, mesh.spots, scanned), mesh, frame, scanned)
+}
+
+// From 262,144 mm, floats are 1/32 mm apart.
+test "a corner may move by 0.01 mm and no more, over all three axes" {
+  start = "300000 0 300000\n301000 0 300000\n"
+  expect round_scan("{start}300000.009 0 301000")[2] == vec3(300_000.0, 0.0, 301_000.0)
+  expect round_scan("{start}300000.007 0 301000.007").size == 3
+  expect round_scan("{start}300000.011 0 301000") fails Damage.moved_point(2)
+  expect round_scan("{start}300000.008 0 301000.008") fails Damage.moved_point(2)
+}
+
+test "a point that no triangle uses isn't judged" {
+  points = "0 0 0\n1000 0 0\n0 0 1000\n300000.015 0 0"
+  expect round_scan(points) fails Damage.moved_point(3)
+  expect round_scan(points, max_gap: 2_000_000).size == 4
+}
+
+// From 65,536 mm, floats are 1/128 mm apart. These triangles are 3 µm wide, and then 2.
+test "a triangle that would be flattened is refused, unless it's a sliver" {
+  base = "0 0 100000\n1000 0 100000\n500 {each(0, 1)}"
+  expect round_scan("{base} 100000.003") fails Damage.spoiled_triangle(_)
+  expect round_scan("{base} 100000.002").size == 3
+}
+
+// The first side's ends round apart, which lifts it above the third corner.
+test "and so is one that would be turned over" {
+  base = "0 0 99999.997\n1000 0 100000.004\n"
+  expect round_scan("{base}400 0 100000.003") fails Damage.spoiled_triangle(_)
+  expect round_scan("{base}400 0 100000.001").size == 3
+}
+
+test "not even a sliver may have two corners in one place" {
+  expect round_scan("0 0 100000\n1000 0 100000\n0 0 100000.001") fails Damage.spoiled_triangle(_)
+}
