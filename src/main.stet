@@ -12,6 +12,7 @@ import ./orientation { Face }
 import ./plane
 import ./region { Region }
 import ./scan { Scan }
+import ./stl
 import ./svg { Relief }
 
 type Length = levels.Millimetres where it > 0, "must be more than 0 mm"
@@ -21,7 +22,7 @@ data Options {
   points: cli.File,              // a text file with east, north and up on each line
   interval: Length,              // the depth between contours, in millimetres
   out: cli.File?,                // save the SVG map here, and don't print it
-  mesh: cli.File?,               // also save the triangles as OBJ, in the scan's coordinates
+  mesh: cli.File?,               // also save the triangles as OBJ, or as STL if it ends in .stl
   max_gap: Length?,              // leave out triangles with a side longer than this
   units: scan.Unit = :m,         // the unit of the file's coordinates
   facing: orientation.Bearing?,  // roughly the bearing that the face looks out toward
@@ -46,6 +47,12 @@ Options is cli.Cli {
 
 fn Options.asks_for_cleaning(self) -> Bool {
   not @keep.is_empty() or not @cut.is_empty() or @strays is not none or @thin is not none
+}
+
+type MeshFormat = obj | stl
+
+fn Options.mesh_format(self) -> MeshFormat {
+  if @mesh is some(file) and file.text().lower_ascii().ends_with(".stl") { :stl } else { :obj }
 }
 
 // Files are changed only by the saves in `run`, which has a claim about them.
@@ -196,7 +203,7 @@ fn is_same_file(first: Path?, second: Path?) -> Bool {
   }
 }
 
-fn save_mesh(path: Path, mesh: Mesh, frame: Frame, scanned: Scan) {
+fn save_mesh(path: Path, format: MeshFormat, mesh: Mesh, frame: Frame, scanned: Scan) {
   // The file gets the mesh's own triangles, and the vertices that were turned back and checked.
   claim before obj.write(written, triangles, _, _) {
     triangles == mesh.triangles
@@ -206,20 +213,35 @@ fn save_mesh(path: Path, mesh: Mesh, frame: Frame, scanned: Scan) {
   }
 
   vertices = obj.turn_back(frame, mesh.spots, scanned)
-  io.save_or_print(path, add => obj.write(vertices, mesh.triangles, scanned.unit, add)) catch e {
-    fail Failure.write_failed("can't write the mesh: {e}")
+  {
+    match format {
+      :obj => io.save_or_print(path, add => obj.write(vertices, mesh.triangles, scanned.unit, add))
+      :stl => {
+        corners = stl.round(vertices, mesh, frame, scanned)
+        io.save_or_print(path, add => stl.write(corners, mesh, frame, scanned.unit, add))
+      }
+    }
+  } catch e {
+    reason = match e {
+      stl.Damage(damage) => damage.message()
+      io.Error(error) => "{error}"
+    }
+
+    fail Failure.write_failed("can't write the mesh: {reason}")
   }
 }
 
 // This goes to standard error, since standard output may hold the map.
-fn print_summary(face: Face, selection: Selection, mesh: Mesh, relief: Relief) {
+fn print_summary(face: Face, selection: Selection, mesh: Mesh, format: MeshFormat, relief: Relief) {
   attitude = face.attitude()
   io.print_error("plane: {attitude.strike_and_dip()}; it {attitude.outlook()}")
   if face.evidence.doubt() is some(doubt) { io.print_error("warning: {doubt.warning}") }
   if selection.is_cleaned { io.print_error("clean: {selection.counts()}") }
 
   triangles = mesh.triangles.size.with_noun("triangle", "triangles")
-  io.print_error("mesh: {triangles} on {mesh.vertex_count()} of the {mesh.spots.size} points")
+  points = "{mesh.vertex_count()} of the {mesh.spots.size} points"
+  saved = if format == :stl { ", saved as STL" } else { "" }
+  io.print_error("mesh: {triangles} on {points}{saved}")
   depths = "{depth_text(relief.low)} to {depth_text(relief.high)} mm"
   io.print_error("depth: {depths}, with {relief.levels.size.with_noun("level", "levels")}")
 }
@@ -285,7 +307,7 @@ fn run(options: Options) {
   }
 
   // Nor does the mesh file have any other triangles.
-  claim before save_mesh(_, saved, _, _) {
+  claim before save_mesh(_, _, saved, _, _) {
     last find_surface returned found and identical(saved, found.mesh)
   }
 
@@ -317,7 +339,7 @@ fn run(options: Options) {
   // Names may lead elsewhere by now, and a link to the mesh's name does once the mesh exists.
   refuse_overwriting(options)
   if options.mesh is some(file) {
-    save_mesh(file.path(), surface.mesh, frame, scanned)
+    save_mesh(file.path(), options.mesh_format(), surface.mesh, frame, scanned)
     refuse_overwriting(options)
   }
 
@@ -330,7 +352,7 @@ fn run(options: Options) {
     fail Failure.write_failed("can't write the map: {e}")
   }
 
-  print_summary(face, selection, surface.mesh, relief)
+  print_summary(face, selection, surface.mesh, options.mesh_format(), relief)
 }
 
 fn report_error(exit_code: u8, message: Str) -> u8 {
