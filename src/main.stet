@@ -212,6 +212,21 @@ fn save_mesh(path: Path, format: MeshFormat, mesh: Mesh, frame: Frame, scanned: 
       and identical(written, checked)
   }
 
+  // An STL gets that same mesh, and those same vertices once their rounding has been accepted.
+  claim before stl.write(written, saved, _, _, _) {
+    identical(saved, mesh)
+      and last obj.turn_back(_, spots, _) returned checked
+      and spots == mesh.spots
+      and last stl.round(given, judged, _, source) returned accepted
+      and identical(given, checked)
+      and identical(judged, mesh)
+      and identical(source, scanned)
+      and identical(written, accepted)
+  }
+
+  // An STL that's refused fails the save before the file is touched.
+  claim if stl.round failed { fails and io.save_or_print never called }
+
   vertices = obj.turn_back(frame, mesh.spots, scanned)
   {
     match format {
@@ -274,6 +289,9 @@ fn run(options: Options) {
   claim if read_scan failed or find_face failed or find_surface failed or find_relief failed {
     io.save_or_print never called and svg.write never called
   }
+
+  // If the mesh can't be saved, there's no map.
+  claim if save_mesh failed { fails and svg.write never called }
 
   claim before io.reader(path) { path == options.points.path() }
 

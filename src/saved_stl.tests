@@ -24,10 +24,10 @@ fn float_at(record: [u8], at: Int) -> F64 {
 }
 
 // The normal has length 1, is on the open-air side, and is at right angles to every side.
-pub fn Facet.expect_true_normal(self, outward: Point, tolerance: F64 = 1e-6) {
+pub fn Facet.expect_true_normal(self, outward: Point) {
   expect @normal.length().is_near(1.0, 1e-6) and @normal.dot(outward) > 0.0
   for i, corner in @corners {
     side = @corners[(i + 1) % 3] - corner
-    expect @normal.dot(side).abs() <= tolerance * side.length()
+    expect @normal.dot(side).abs() <= 1e-6 * side.length()
   }
 }

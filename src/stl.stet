@@ -37,14 +37,18 @@ pub fn Damage.message(self) -> Text {
 // judged.
 pub fn round(vertices: [Point], mesh: Mesh, frame: Frame, scanned: Scan) -> List<Corner> {
   require vertices.size == mesh.spots.size and vertices.size == scanned.points.size
+  claim if succeeds { identical(result, vertices.map(vertex => vertex.to_f32())) }
+  claim if succeeds {
+    every t in mesh.triangles { moved_corner(t, result, scanned) is none }
+  }
+
+  claim if succeeds {
+    every t in mesh.triangles { not is_spoiled(t, result, mesh.spots, frame.outward()) }
+  }
 
   corners = vertices.map(vertex => vertex.to_f32())
   for t in mesh.triangles {
-    for i in [t.a, t.b, t.c] {
-      if not is_within_tolerance(corners[i].to_f64(), scanned.points[i], scanned.unit) {
-        fail Damage.moved_point(i)
-      }
-    }
+    if moved_corner(t, corners, scanned) is some(i) { fail Damage.moved_point(i) }
   }
 
   outward = frame.outward()
@@ -53,6 +57,14 @@ pub fn round(vertices: [Point], mesh: Mesh, frame: Frame, scanned: Scan) -> List
   }
 
   corners
+}
+
+fn moved_corner(t: Triangle, corners: [Corner], scanned: Scan) -> Int? {
+  for i in [t.a, t.b, t.c] {
+    if not is_within_tolerance(corners[i].to_f64(), scanned.points[i], scanned.unit) { return i }
+  }
+
+  none
 }
 
 fn is_spoiled(t: Triangle, corners: [Corner], spots: [Spot], outward: Point) -> Bool {
