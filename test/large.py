@@ -4,6 +4,7 @@ import math
 import os
 import pathlib
 import re
+import struct
 import subprocess
 import sys
 from xml.etree import ElementTree
@@ -40,6 +41,21 @@ def check_mesh():
     assert len(faces) == 2 * len(vertices) - rim - 2
 
 
+def check_stl():
+    vertices, faces = rows("crag.obj", "v ", float), rows("crag.obj", "f ", int)
+    rounded = [struct.unpack("<3f", struct.pack("<3f", *vertex)) for vertex in vertices]
+    saved = pathlib.Path("crag.stl").read_bytes()
+    assert saved[:84] == b"relief mesh, unit m".ljust(80) + struct.pack("<I", len(faces))
+    assert len(saved) == 84 + 50 * len(faces)
+    for face, record in zip(faces, struct.iter_unpack("<12fH", saved[84:])):
+        (east, north, up), a, b, c = (record[i : i + 3] for i in range(0, 12, 3))
+        assert [a, b, c] == [rounded[corner - 1] for corner in face] and record[12] == 0
+        assert abs(math.hypot(east, north, up) - 1) < 1e-6
+        for end in b, c:
+            along = east * (end[0] - a[0]) + north * (end[1] - a[1]) + up * (end[2] - a[2])
+            assert abs(along) < 1e-6 * math.dist(a, end)
+
+
 def check_map():
     root = ElementTree.parse("map.svg").getroot()
     groups = root.findall(f"{SVG}g[@class='level']")
@@ -61,6 +77,12 @@ strike, dip = map(float, re.search(r"strike ([\d.]+)°, dip ([\d.]+)° SE", summ
 assert abs(strike - 45) < 1.5 and abs(dip - 82) < 0.5, summary
 check_mesh()
 check_map()
+
+# As STL, the triangles and the map are the same.
+drawn = pathlib.Path("map.svg").read_bytes()
+assert run("crag.xyz", "50", "--mesh", "crag.stl") == summary.replace(" points\n", " points, saved as STL\n")
+assert pathlib.Path("map.svg").read_bytes() == drawn
+check_stl()
 
 # Nearly as many levels as are allowed are drawn, and a million are refused with the map untouched.
 assert re.search(r"with 9\d\d levels", run("crag.xyz", "1.3"))
