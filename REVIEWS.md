@@ -49,3 +49,34 @@ README.md or NOTES.md allows each of these, but each could hurt a user.
 
 ### What's called proved
 README.md said it's proved that no map is drawn if the mesh can't be saved. That holds for a refused STL, but not for a failed write. In a scratch copy, I made `save_mesh` ignore a failed write, and all the claims of `save_mesh` and `run` were still proved. The program itself is right, and tests cover it. README.md is corrected.
+
+## 2027-01-07, second review, at 6055bd0
+One bug was found. It's close to the first review's bug 1, but has no empty column. The code hasn't changed since that review, so its two bugs are still open.
+
+### Bug
+**In a tab-separated file, a number with a space between its thousands is read as two coordinates.**
+
+    printf 'x\ty\tz\n-900\t800\t0\n900\t800\t0\n900\t800\t2 000\n-900\t800\t2 000\n0\t700\t1 000\n' > tmp/wall.tsv
+    tmp/main tmp/wall.tsv 20 --units mm --facing 180 -o tmp/wall.svg --mesh tmp/wall.obj
+
+- Right answer: exit code 1 and `line 4: expected three numbers`, as for the same file with semicolons, or with no-break spaces. NOTES.md says that a line's separator is the one after its first word, which is a tab here, and that a line that isn't a point stops the run. Without the spaces, this is an upright wall 2 m high.
+- What it did: exit code 0. It read `2 000` as 2 and `1 000` as 1, put those heights in the OBJ, and mapped the wall as level ground: `no strike, dip 0.0°`. Its only warning was about the open side.
+- The example crag, written this way in millimetres, dipped at 46.2° W and not 82.1° SE, with no warning at all. There the first number has a space too, as in `-24 048`, so NOTES.md's rule for the separator allows the wrong reading.
+
+### For the owner to decide
+README.md or NOTES.md allows each of these, or doesn't speak of it, but each could hurt a user. The exit code was 0 unless I say otherwise.
+- **One comma in a tab-separated header hides a wrong order.** With the columns `Northing`, `Easting`, `Elevation` and `R,G,B`, the crag was mapped as facing 315.9° and not 134.1°. With `RGB`, the file is refused. The reverse happens too: `"Easting, m","Northing, m","Height, m"` is in the right order, but is refused for its order, with exit code 1.
+- **A header's unit is ignored.** Under `X (ft),Y (ft),Z (ft)`, without `--units ft`, the crag's 0.7 m bulge was 2.3 m. Under `longitude,latitude,height`, it was upright and had no relief.
+- **Numbers that aren't points are mapped as points.** A header of `0,1,2`, as pandas writes for unnamed columns, turned the dip of the crag on a map grid to 26.0°. Decimal commas in a comma-separated file, which NOTES.md mentions, turned it to 46.2°.
+- **Joining two scans can lose points.** Where the second half of the crag had lines that end in CR alone, 10,177 of its 10,178 points were dropped as further columns. Where the first file lacks its last newline, the two lines at the join become one wrong point.
+- **Only exactly level ground counts as level.** NOTES.md says that level ground has no strike, has north at the top and ignores `--facing`. With one corner of a 20 m square raised by 1 mm, it had `strike 045.0°, dip 0.0°`, and `--facing 0` drew its mound as a pit, "overhanging" by 90.0°, with no warning. Any real scan of a floor or roof will be tilted by its noise.
+- **A flat wall's map is nearly black.** The plane runs through the noise, so the heavy contour at 0 is everywhere, whatever the interval. Two million points with 3 mm of noise, at an interval of 50, took 16 s and gave 83 MB, which a browser took 49 s to draw. With README.md's advice for `--thin`, it was still a maze of lines.
+
+### What else was tried, and was right
+- 4,000 generated rocks with a known plane, in every unit and on a map grid, with many vertices exactly at a level, doubled places, holes, `--max-gap` and `--thin`. Of those, 157 had no points or no triangle. In the rest, the strike, dip, levels and vertices matched a model in Python, and so did the tint at 60 places on each map. Adding far points and cropping them changed neither the map nor the triangles.
+- About 50 ways to name the files and order the options, including `..` through a link, trailing slashes, descriptors, named pipes, closed streams and a name of 255 bytes. None touched the scan. Eight runs at once, saving to the same names, left an SVG that parsed and no hidden file.
+- UTF-16, Latin-1, spreadsheet leftovers, odd forms of numbers, and odd values of each option.
+- Two million points as a scanner's fan, profiles, a spiral, a corner, a 5 km cliff and mostly copies, with `--strays` from 0.001 to 100,000, `--thin` from 0.001 to 5,000, and 2,000 boxes. Only maps with hundreds of megabytes of contours took over 20 s. The slowest, at 72 s, was a small face on a map grid with one `0 0 0`, which `--strays` mended.
+- Maps of long, tall, huge and ringed faces, which I looked at in a browser.
+
+As the issue asked, I didn't check again what README.md calls proved.
