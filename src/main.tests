@@ -94,6 +94,55 @@ test "a bad line and a missing file are reported" with scenarios {
   })
 }
 
+fn not_a_point(line: Int) -> CommandResult {
+  refusal(1, "line {line}: expected three numbers: east, north and up")
+}
+
+test "an empty coordinate between tabs isn't filled from a further column" with scenarios {
+  (points, line) = each(
+    ("x\ty\tz\tintensity\n-1\t10\t0\t7\n1\t10\t0\t7\n1\t10\t2\t7\n-1\t10\t2\t7\n0\t\t1\t7\n", 6),
+    (
+      "-1\t10\t0\t9\t8\t7\n1\t10\t0\t9\t8\t7\n\t\t\t9\t8\t7\n"
+        + "1\t10\t2\t9\t8\t7\n-1\t10\t2\t9\t8\t7\n0\t9.5\t1\t9\t8\t7\n",
+      3,
+    ),
+  )
+  expect_refusal(points, "100 --facing 180", not_a_point(line))
+}
+
+test "a number between tabs isn't split at the spaces between its thousands" with scenarios {
+  (points, options, line) = each(
+    (
+      "-900\t800\t0\n900\t800\t0\n900\t800\t2 000\n-900\t800\t2 000\n0\t700\t1 000\n",
+      "20 --units mm",
+      4,
+    ),
+    (
+      "2 600 099\t1 200 210\t900\n2 600 101\t1 200 210\t900\n2 600 101\t1 200 210\t902\n"
+        + "2 600 099\t1 200 210\t902\n2 600 100\t1 200 209.5\t901\n",
+      "100",
+      2,
+    ),
+  )
+  expect_refusal("x\ty\tz\n{points}", "{options} --facing 180", not_a_point(line))
+}
+
+// Expects the map and the summary of the plain wall.
+fn expect_wall(points: Str, options: Str = "") {
+  with_scan(wall, () => {
+    plain = run_command("face.xyz 100 {options}")
+    write_file("face.xyz", points)
+    expect plain.exit_code == 0 and run_command("face.xyz 100 {options}") == plain
+  })
+}
+
+test "between tabs, a number may be padded, and further columns may hold anything" with scenarios {
+  expect_wall(
+    "x\ty\tz\tnote\tintensity\n -1\t 10 \t 0\t\t7\n  1\t 10 \t 0\tbolt 2\t7\n\t\t\t\t\n"
+      + "  1\t 10 \t 2\t\t\n -1\t 10 \t 2\twet, loose\t7\n  0\t 9.5\t 1\t\t7\n"
+  )
+}
+
 test "a header with its columns in another order is refused by its line" with scenarios {
   points = each(
     "north,east,up\n10,-1,0\n10,1,0\n10,1,2\n10,-1,2\n9.5,0,1\n",
