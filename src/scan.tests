@@ -39,6 +39,36 @@ test "whatever follows the third column is ignored, in a point or a header" (res
   expect read_text("{each("", header)}\n{point}") == [vectors.vec3(1.0, -2.5, 30.0)]
 }
 
+// What a spreadsheet's cell may hold, and its value if that's one number.
+table Cell         | text: Str   | value: F64? {
+  whole            | "7"         | 7.0
+  padded           | "  -2.5 "   | -2.5
+  empty            | ""          | none
+  spaces           | "  "        | none
+  word             | "bolt"      | none
+  decimal_comma    | "1,5"       | none
+  spaced_thousands | "2 000"     | none
+  spaced_millions  | "2 600 099" | none
+  with_commas      | "9,8,7"     | none
+  with_semicolons  | "9;8;7"     | none
+}
+
+test "a spreadsheet's row is read from its first three cells, or is refused by its number" (
+  further: List<Cell>,
+) {
+  (east, north, up) = (each(Cell.all), each(Cell.all), each(Cell.all))
+  row = ([east, north, up] + further).map(cell => cell.text).join("\t")
+  sheet = "x\ty\tz\n{row}\n1\t2\t3"
+  last = vectors.vec3(1.0, 2.0, 3.0)
+  if (east.value, north.value, up.value) is (some(x), some(y), some(z)) {
+    expect read_text(sheet) == [vectors.vec3(x, y, z), last]
+  } else if row.is_blank() {
+    expect read_text(sheet) == [last]
+  } else {
+    expect read_text(sheet) fails BadLine { number: 2, .. }
+  }
+}
+
 table Meaning | names: Str {
   east        | "x e east easting"
   north       | "y n north northing"
