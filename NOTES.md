@@ -2,6 +2,7 @@
 
 ## Open questions about the spec
 - **What should `--mesh x.stl` do with a scan that's far from the origin, as on a map grid?** The ticket asks for 32-bit floats in the scan's own coordinates. At a northing of 5,000 km those are half a metre apart, which breaks rule 4, and much nearer they can turn over a thin triangle, which breaks rule 1. For now the rules win, and just those meshes are refused. Moving the STL to an origin of its own would save most of them, but it would no longer be in the scan's coordinates.
+- **Is `<TAB><TAB><TAB>9,8,7` a point?** It has no tab between two words, so by the rule for a line it's an indented point. But a spreadsheet writes a missed return with a colour that way, and rule 15 forbids reading it. For now, a line that tabs would split into three columns or more, with one of those three empty, is refused if the file is tab-separated. That's when some line is separated by tabs, and every point's line is either that or of this kind. In any other file it's a point.
 
 ## Rules that must always hold
 1. Every triangle has three different corners, and each is one of my points. It has some area, and its corners run counterclockwise as seen from the open air.
@@ -18,6 +19,7 @@
 12. Without `--keep`, `--cut`, `--strays` or `--thin`, nothing is cleaned, and nothing is said of cleaning.
 13. An STL has the triangles that the OBJ would have, in the same order, with their corners in the same order.
 14. The mesh's format never changes my map.
+15. In a tab-separated file, each coordinate is read whole from its own column, or the run is refused and writes nothing.
 
 ## Other rules
 - The spec's "stated tolerance" is 0.01 mm.
@@ -42,8 +44,8 @@
 - The interval, `--max-gap`, `--strays` and `--thin` are more than 0, with at most three decimal places.
 - A level that's listed but has no line still counts toward the limit of 1,000.
 - A line that isn't a point, including one with `nan` or with commas inside its numbers, stops the run, and its number is given. So does a coordinate over 100,000 km, which is too large to hold to the micrometre.
-- A line's separator is the one after its first word. `1, 2, 3,255` is refused, since its last comma may be inside a number. `1,5,2,5,3,5`, with no spaces to tell by, is the point 1, 5, 2.
-- Unless it's a count, a first line isn't a header if a word in its first three columns starts like a number, even inside brackets. So `X (UTM 32N),Y (UTM 32N),Z` is refused as a damaged point.
+- A line is separated by commas or semicolons if one follows its first word. `1, 2, 3,255` is refused, since its last comma may be inside a number. `1,5,2,5,3,5`, with no spaces to tell by, is the point 1, 5, 2.
+- Unless it's a count, a first line isn't a header if a word in its first three columns starts like a number, even inside brackets. So `X (UTM 32N),Y (UTM 32N),Z` is refused as a damaged point. If it's separated by tabs, its first three words count too, wherever they are.
 - A header is refused if the first column that it names as east isn't column 1, or likewise north column 2, or up column 3. East is `x`, `e`, `east` or `easting`, north is `y`, `n`, `north` or `northing`, and up is `z`, `up`, `elevation` or `height`. Other names say nothing.
 - In a header, case, quotes of any kind, spaces around a name, and anything in round or square brackets are ignored. What's left is split at its commas and semicolons, or else at its tabs, or else at its spaces. An empty name counts as a column, so `,x,y,z` is refused, and so is a tab before a tab-separated `x`.
 - A header that's one whole number is a count. If the file is short of it and ends in a broken line, the refusal gives that line's number too. A cut in the last number of the last point can't be seen.

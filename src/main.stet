@@ -68,13 +68,17 @@ fn read_scan(path: Path, unit: scan.Unit) -> Scan {
 
   // A cut usually breaks a line, so in a file that's short so far, a bad line waits for the next.
   var scanned = Scan.new(unit), broken: scan.BadLine? = none
-  io.reader(path).each_line(system.no_limit, line => {
-    if broken is some(bad) { fail bad }
-    scanned.add_line(line) catch bad {
-      if not scanned.is_short() { fail bad }
-      broken = bad
-    }
-  }) catch e {
+  {
+    io.reader(path).each_line(system.no_limit, line => {
+      if broken is some(bad) { fail bad }
+      scanned.add_line(line) catch bad {
+        if not scanned.is_short() { fail bad }
+        broken = bad
+      }
+    })
+
+    scanned.finish()
+  } catch e {
     match e {
       scan.BadLine(bad) => fail Failure.bad_scan(bad.message())
       io.Error(reason) => fail Failure.cannot_start("{reason}")

@@ -106,6 +106,7 @@ test "an empty coordinate between tabs isn't filled from a further column" with 
         + "1\t10\t2\t9\t8\t7\n-1\t10\t2\t9\t8\t7\n0\t9.5\t1\t9\t8\t7\n",
       3,
     ),
+    ("-1\t10\t0\t9,8,7\n\t\t\t9,8,7\n1\t10\t0\t9,8,7\n1\t10\t2\t9,8,7\n", 2),
   )
   expect_refusal(points, "100 --facing 180", not_a_point(line))
 }

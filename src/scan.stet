@@ -33,6 +33,11 @@ pub type Scan {
   pub readonly count: u64 = 0,
   lines_read: Int = 0,
   has_header: Bool = false,
+
+  // What `finish` goes by. A point is plain unless its line is split at tabs or has an empty cell.
+  has_tabbed_line: Bool = false,
+  has_plain_point: Bool = false,
+  first_with_empty_cell: Int? = none,
 }
 
 pub fn Scan.new(unit: Unit) -> Scan { Scan { unit } }
@@ -42,8 +47,10 @@ pub fn Scan.add_line(edit self, line: [u8]) {
   content = line.trim()
   if content.is_empty() or content.starts_with("#") or content.starts_with("//") { return }
 
-  fields = split_fields(content)
-  if @points.is_empty() and not @has_header and is_header(fields) {
+  separator = separator_of(content)
+  fields = split_fields(line, separator)
+  if separator == :tab { @has_tabbed_line = true }
+  if @points.is_empty() and not @has_header and is_header(line, separator, fields) {
     if not header.is_in_order(line) { fail BadLine { number: @lines_read, problem: :wrong_order } }
     @has_header = true
     @count = parse_count(fields) else 0
@@ -60,30 +67,69 @@ pub fn Scan.add_line(edit self, line: [u8]) {
   }
 
   @points.push(point)
+  if separator == :tab { return }
+
+  if not has_empty_cell(line) {
+    @has_plain_point = true
+  } else if @first_with_empty_cell is none {
+    @first_with_empty_cell = @lines_read
+  }
+}
+
+// By itself, "\t\t\t9,8,7" is an indented point. But where all the other points are separated by
+// tabs, it's a row with a color and no coordinates. That's only known at the end of the file.
+pub fn Scan.finish(self) {
+  if @has_tabbed_line and not @has_plain_point and @first_with_empty_cell is some(number) {
+    fail BadLine { number, problem: :not_a_point }
+  }
 }
 
 pub fn Scan.is_short(self) -> Bool { u64(@points.size) < @count }
 
 const separators = ascii_set(" \t,;")
 
+type Separator = semicolon | comma | tab | space
+
+// A line has just one kind of separator. A comma or a semicolon has to follow its first word, so
+// "1,5 2,5 3,5", with its decimal commas, is refused and isn't read as 1, 5 and 2.
+fn separator_of(content: [u8]) -> Separator {
+  after_first_word = content[content.find_in(separators) else content.size..].trim_start()
+  match after_first_word.first() {
+    some(';') => :semicolon
+    some(',') => :comma
+    else => if content.has('\t') { :tab } else { :space }
+  }
+}
+
 // Returns the first three columns. Further ones, such as intensity and color, are ignored.
-//
-// A line has just one kind of separator, which is the one after its first word. So "1,5 2,5 3,5",
-// with its decimal commas, is refused and isn't read as 1, 5 and 2.
-fn split_fields(line: [u8]) -> List<[u8]> {
-  after_first_word = line[line.find_in(separators) else line.size..].trim_start()
-  var fields = match after_first_word.first() {
-    some(';') => line.split(';').list()
-    some(',') => line.split(',').list()
-    else => line.words().list()
+fn split_fields(line: [u8], separator: Separator) -> List<[u8]> {
+  var fields = match separator {
+    :semicolon => line.split(';').list()
+    :comma => line.split(',').list()
+    :tab => line.split('\t').list()
+    :space => line.words().list()
   }
 
   fields.truncate(3)
   fields
 }
 
+// Whether tabs would split the line into three columns or more, with one of those three empty.
+fn has_empty_cell(line: [u8]) -> Bool {
+  if not line.has('\t') { return false }
+
+  cells = split_fields(line, :tab)
+  cells.size == 3 and cells.any(cell => cell.trim().is_empty())
+}
+
+// Empty columns between tabs don't make a header of a line such as "\t\t\t255".
+fn is_header(line: [u8], separator: Separator, fields: [[u8]]) -> Bool {
+  are_names_or_count(fields)
+    and (separator != :tab or are_names_or_count(split_fields(line, :space)))
+}
+
 // A header names the columns, or gives the count of points, as in a .pts file.
-fn is_header(fields: [[u8]]) -> Bool {
+fn are_names_or_count(fields: [[u8]]) -> Bool {
   if parse_count(fields) is not none { return true }
   if fields is [east, ..] and east.trim().to_inf_or_nan() is not none { return false }
   not fields.any(field => field.words().any(starts_like_a_number))

@@ -1,12 +1,30 @@
 fn read_text(text: Str, unit: Unit = :m) -> List<Point> {
   var scan = Scan.new(unit)
   for line in text.lines() { scan.add_line(line) }
+  scan.finish()
   scan.points
 }
 
 test "columns are separated by spaces, tabs, commas or semicolons" {
-  line = each("1 -2.5 3e1", " 1\t-2.5  30 ", "1, -2.5, 30", "1;-2.5;30", "1 -2.5 30 255 red")
+  line = each("1 -2.5 3e1", " 1\t-2.5\t 30 ", "1, -2.5, 30", "1;-2.5;30", "1 -2.5 30 255 red")
   expect read_text(line) == [vectors.vec3(1.0, -2.5, 30.0)]
+}
+
+test "numbers that are lined up by tabs, or only partly separated by them, are refused" {
+  line = each("1\t\t2\t\t3", "\t1\t2\t3", " 1\t-2.5  30 ", "1 2\t3", "1 2 3\t7")
+  expect read_text(line) fails BadLine { number: 1, problem: :not_a_point }
+}
+
+test "tabs don't separate columns at a line's ends alone, or beside commas or semicolons" {
+  line = each("\t1 2 3", "1 2 3\t", "1,\t2,\t3", "1\t;\t2\t;\t3")
+  expect read_text("{each("1\t2\t3", line)}\n{line}") == List.filled(2, vectors.vec3(1.0, 2.0, 3.0))
+}
+
+test "several tabs around a point are empty columns, just where the rest of the file has tabs" {
+  line = each("\t\t\t9 8 7", "\t\t\t9,8,7", "\t9 8 7\t", "9 8 7\t\t")
+  expect read_text(line) == [vectors.vec3(9.0, 8.0, 7.0)]
+  expect read_text("{line}\n1\t2\t3\n1 2 3").size == 3
+  expect read_text("{line}\n1\t2\t3\n{line}") fails BadLine { number: 1, problem: :not_a_point }
 }
 
 test "comments, blank lines and one header are skipped" {
@@ -36,7 +54,14 @@ test "whatever follows the third column is ignored, in a point or a header" (res
   further = separator + rest.map(scrap => scrap.text).join("")
   header = ["east", "north", "up"].join(separator) + further
   point = ["1", "-2.5", "30"].join(separator) + further
-  expect read_text("{each("", header)}\n{point}") == [vectors.vec3(1.0, -2.5, 30.0)]
+  file = "{each("", header)}\n{point}"
+
+  // A tab between two words takes the place of spaces as the separator.
+  if separator == " " and point.trim().has('\t') {
+    expect read_text(file) fails BadLine { .. }
+  } else {
+    expect read_text(file) == [vectors.vec3(1.0, -2.5, 30.0)]
+  }
 }
 
 // What a spreadsheet's cell may hold, and its value if that's one number.
@@ -164,12 +189,12 @@ test "columns of a fixed width are read, even where a number fills its column" {
 }
 
 test "a damaged first point isn't taken for a header" {
-  line = each("1 2", "x 2 3", "1,5 2,5 3,5", "1,5;2,5;3,5")
+  line = each("1 2", "x 2 3", "1,5 2,5 3,5", "1,5;2,5;3,5", "\t\t\t9\t8", "not a number\t2\t3")
   expect read_text(line) fails BadLine { number: 1, problem: :not_a_point }
 }
 
 test "nor is a first point that the scanner couldn't measure" {
-  line = each("nan nan nan", "NaN,NaN,NaN", "inf inf inf", "nan")
+  line = each("nan nan nan", "NaN,NaN,NaN", "inf inf inf", "nan", "\tnan\tnan")
   expect read_text("{line}\n1 2 3") fails BadLine { number: 1, .. }
 }
 
