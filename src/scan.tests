@@ -141,6 +141,13 @@ test "a first column with no name still counts" {
   expect read_text(header) fails BadLine { number: 1, problem: :wrong_order }
 }
 
+test "a comma in a further name doesn't hide the order of a tab-separated header" {
+  expect read_text("Northing\tEasting\tElevation\tR,G,B\n1\t2\t3\t9,8,7") fails BadLine {
+    number: 1,
+    problem: :wrong_order,
+  }
+}
+
 test "a comment isn't a header, and an unknown name says nothing" {
   start = each("# north,east,up", "//Y,X,Z", "lat,lon,alt", "north wall,east end")
   expect read_text("{start}\n1 2 3") == [vectors.vec3(1.0, 2.0, 3.0)]
