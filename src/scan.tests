@@ -120,13 +120,20 @@ fn Column.heading(self) -> Text {
   }
 }
 
+// A further name may hold some other separator.
+fn write_header(headings: [Text]) -> Text {
+  (separator, further) =
+    each((",", "a b\tc"), (";", "a b\tc"), ("\t", "r,g;b"), (" ", "rgb"), (" , ", "a b\tc"))
+  headings.join(separator) + if headings.size >= 3 { each("", separator + further) } else { "" }
+}
+
 // The first few columns are put right, since few drawn headers would be in order otherwise.
 test "a header is refused just when it first names east, north or up in another's column" (
   drawn: List<Column>,
 ) {
   var columns = copy drawn
   for i in 0..min(each(0..=3), columns.size) { columns[i].meaning = Meaning.all[i] }
-  header = columns.map(column => column.heading()).join(each(",", ";", "\t", " ", " , "))
+  header = write_header(columns.map(column => column.heading()))
 
   first = [Meaning.east, :north, :up].map(axis => columns.find_where(it => it.meaning == axis))
   if (first[0] else 0, first[1] else 1, first[2] else 2) == (0, 1, 2) {
