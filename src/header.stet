@@ -21,13 +21,18 @@ pub fn is_in_order(line: [u8]) -> Bool {
 
 const commas_and_semicolons = ascii_set(",;")
 
+// Whether a tab comes between two names before any comma or semicolon does.
+fn is_tabbed(bare: Str) -> Bool {
+  bare[..bare.find_in(commas_and_semicolons) else bare.size].trim().has('\t')
+}
+
 // A name may be empty, as that of a row number often is, and it still takes up a column.
 fn column_names(line: Str) -> List<Text> {
   bare = without_quotes_and_brackets(line).lower_ascii()
-  names = if bare.find_in(commas_and_semicolons) is not none {
-    bare.split_in(commas_and_semicolons).list()
-  } else if bare.trim().has('\t') {
+  names = if is_tabbed(bare) {
     bare.split('\t').list()
+  } else if bare.find_in(commas_and_semicolons) is not none {
+    bare.split_in(commas_and_semicolons).list()
   } else {
     bare.words().list()
   }
@@ -52,3 +57,5 @@ expect column_names("Point ID, 'X' ;“Y”,Z [m]") == ["point id", "x", "y", "z
 expect column_names("Point ID\tX (m, grid)\tY") == ["point id", "x", "y"]
 expect column_names("\tX (m)  Y (m)\t") == ["x", "y"]
 expect column_names("n (m,e,up") == ["n (m", "e", "up"]
+expect column_names("X\tY\tR,G,B") == ["x", "y", "r,g,b"]
+expect column_names("\tPoint ID\t,\tX\t,\tY") == ["point id", "x", "y"]
