@@ -164,6 +164,24 @@ test "a header in the right order may give units, and name a further column as u
   })
 }
 
+test "a header that names another unit than the one in use is refused" with scenarios {
+  (options, in_use) = each(("", "m"), ("--units m", "m"), ("--units cm", "cm"))
+  (start, line) = each(("", 1), ("# station 3\n", 2))
+  units = "the header names the unit ft, but the unit in use is {in_use}"
+  expect_refusal(
+    "{start}X (ft),Y (ft),Z (ft)\n{wall.replace(" ", ",")}",
+    "100 {options}",
+    refusal(1, "line {line}: {units}. All three coordinates are read in the unit of --units"),
+  )
+}
+
+test "a header may name the unit in use, and another for a further column" with scenarios {
+  with_scan("X [FT] Y [FT] Z [FT] Error (mm)\n{wall.replace("\n", " 3\n")}", () => {
+    ran = run_command("face.xyz 100 --units ft -o map.svg")
+    expect ran.exit_code == 0 and ran.stderr.contains("to +121.92 mm")
+  })
+}
+
 test "a file with fewer points than its count is refused" with scenarios {
   message = "the file seems cut short: its header's count is 6, but it has 5 points"
   expect_refusal("6\n{pyramid}", "100", refusal(1, message))
