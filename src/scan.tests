@@ -143,6 +143,51 @@ test "a header is refused just when it first names east, north or up in another'
   }
 }
 
+// The ways that a header may put a unit in place of "#", and whether that names it.
+table Mention       | pattern: Str         | is_named: Bool {
+  absent            | ""                   | false
+  round             | " (#)"               | true
+  square            | "[#]"                | true
+  padded            | " ( # )"             | true
+  after_remark      | " (grid, local) [#]" | true
+  before_remark     | " [#] (grid)"        | true
+  inside_remark     | " (grid, [#])"       | true
+  not_alone         | " (in #)"            | false
+  spelled_otherwise | " (#s)"              | false
+  no_brackets       | "_#"                 | false
+}
+
+data Measure { unit: Unit, mention: Mention, is_in_capitals: Bool, is_quoted: Bool }
+
+fn Measure.heading(self, name: Str) -> Text {
+  heading = name + @mention.pattern.replace("#", @unit.name)
+  cased = if @is_in_capitals { heading.upper_ascii() } else { heading }
+  if @is_quoted { "\"{cased}\"" } else { cased }
+}
+
+test "points are read in a unit just when none of the first three columns names another" (
+  measures: List<Measure>,
+  in_use: Unit,
+) {
+  names = each(["x", "y", "z"], ["a", "m", "ft"])
+  headings = List.filled_by(measures.size, i => measures[i].heading(names.get(i) else "error"))
+  header = write_header(headings)
+  other = measures.first_items(3).first_where(it => it.mention.is_named and it.unit != in_use)
+  points = read_text("{header}\n1 2 3", in_use) catch bad {
+    named = (other else panic("a header that agrees was refused")).unit
+    expect bad.message()
+      .starts_with("line 1: the header names the unit {named}, but the unit in use is {in_use}.")
+    return
+  }
+
+  expect other is none and points == [vectors.vec3(1.0, 2.0, 3.0)]
+}
+
+test "a unit says nothing in a comment, or before a column's name" {
+  start = each("# X (ft),Y (ft),Z (ft)", "//X [ft]", "(ft) X,(ft) Y,(ft) Z", "(ft) X Y Z")
+  expect read_text("{start}\n1 2 3") == [vectors.vec3(1.0, 2.0, 3.0)]
+}
+
 test "a first column with no name still counts" {
   header = each(",x,y,z", ";x;y;z", "\tx\ty\tz", `"","x","y","z"`)
   expect read_text(header) fails BadLine { number: 1, problem: :wrong_order }
