@@ -47,7 +47,8 @@
 - A line is separated by commas or semicolons if one follows its first word. `1, 2, 3,255` is refused, since its last comma may be inside a number. `1,5,2,5,3,5`, with no spaces to tell by, is the point 1, 5, 2.
 - Unless it's a count, a first line isn't a header if a word in its first three columns starts like a number, even inside brackets. So `X (UTM 32N),Y (UTM 32N),Z` is refused as a damaged point. If it's separated by tabs, its first three words count too, wherever they are.
 - A header is refused if the first column that it names as east isn't column 1, or likewise north column 2, or up column 3. East is `x`, `e`, `east` or `easting`, north is `y`, `n`, `north` or `northing`, and up is `z`, `up`, `elevation` or `height`. Other names say nothing.
-- In a header, case, quotes of any kind, spaces around a name, and anything in round or square brackets are ignored. What's left is split at its tabs if one comes between two names before any comma or semicolon, or else at its commas and semicolons, or else at its spaces. An empty name counts as a column, so `,x,y,z` is refused, and so is a tab before a tab-separated `x`.
+- In judging a header's order, case, quotes of any kind, spaces around a name, and anything in round or square brackets are ignored. What's left is split at its tabs if one comes between two names before any comma or semicolon, or else at its commas and semicolons, or else at its spaces. An empty name counts as a column, so `,x,y,z` is refused, and so is a tab before a tab-separated `x`.
+- A header's unit may have spaces or quotes around it in its brackets, and those may follow other brackets or be inside them. Brackets with no name before them in their column say nothing. A header that's wrong in both ways is refused for its order.
 - A header that's one whole number is a count. If the file is short of it and ends in a broken line, the refusal gives that line's number too. A cut in the last number of the last point can't be seen.
 - Fewer than three points are refused, and so are points on one line: those whose width is under a micrometre, or under a millionth of their length.
 - A heading that would reach the north mark is set in smaller type. A file name that wouldn't fit at 14 pixels also loses its middle to "…". The SVG's own title keeps the whole name.

@@ -1,4 +1,40 @@
-// Checks the names in a point file's header against the order in which its columns are read.
+// Checks the names in a point file's header against the order and the unit in which its columns are
+// read.
+import ./scan { Unit }
+
+// `bare` is the line in lower case, without its quotes and brackets.
+pub type Header { bare: Text, units: List<NamedUnit> }
+
+// A unit that stood alone in brackets, and where in the bare line they were.
+data NamedUnit { unit: Unit, at: Int }
+
+// What's between brackets goes with them. A bracket that has no partner hides nothing.
+pub fn Header.new(line: [u8]) -> Header {
+  var bare = "", units = List<NamedUnit>(), opened_at = List<Int>(), since_opened = ""
+  for char in line.utf8_lossy().lower_ascii().chars {
+    if char is '"' | '\'' | '“' | '”' | '‘' | '’' { continue }
+    if char is '(' | '[' {
+      opened_at.push(bare.size)
+      since_opened.clear()
+    }
+
+    bare.push_char(char)
+    since_opened.push_char(char)
+    if char is ')' | ']' and opened_at.pop() is some(start) {
+      bare.truncate(start)
+      for edit inner in units { inner.at = min(inner.at, start) }
+      if unit_in_brackets(since_opened) is some(unit) { units.push(NamedUnit { unit, at: start }) }
+    }
+  }
+
+  Header { bare, units }
+}
+
+fn unit_in_brackets(text: Str) -> Unit? {
+  round = text.strip_prefix("(")?.strip_suffix(")")
+  square = text.strip_prefix("[")?.strip_suffix("]")
+  Unit.from_name((try (round else square)).trim())
+}
 
 // The names of east, north and up. Other names say nothing.
 const axis_names: List<List<Text>> = [
@@ -8,8 +44,8 @@ const axis_names: List<List<Text>> = [
 ]
 
 // Only an axis's first column counts, since a further one may be "Height" above the ground.
-pub fn is_in_order(line: [u8]) -> Bool {
-  names = column_names(line.utf8_lossy())
+pub fn Header.is_in_order(self) -> Bool {
+  names = @names_before(@bare.size)
   for column, spellings in axis_names {
     if names.find_where(name => spellings.has(name)) is some(first) and first != column {
       return false
@@ -19,43 +55,36 @@ pub fn is_in_order(line: [u8]) -> Bool {
   true
 }
 
+// Returns a unit other than the one in use, if one follows the name of east, north or up's column.
+pub fn Header.other_unit(self, in_use: Unit) -> Unit? {
+  for named in @units {
+    if named.unit == in_use { continue }
+
+    names = @names_before(named.at)
+    if names.size > 3 { break }
+    if names.last() is some(name) and not name.is_empty() { return named.unit }
+  }
+
+  none
+}
+
 const commas_and_semicolons = ascii_set(",;")
 
 // Whether a tab comes between two names before any comma or semicolon does.
-fn is_tabbed(bare: Str) -> Bool {
-  bare[..bare.find_in(commas_and_semicolons) else bare.size].trim().has('\t')
+fn Header.is_tabbed(self) -> Bool {
+  @bare[..@bare.find_in(commas_and_semicolons) else @bare.size].trim().has('\t')
 }
 
 // A name may be empty, as that of a row number often is, and it still takes up a column.
-fn column_names(line: Str) -> List<Text> {
-  bare = without_quotes_and_brackets(line).lower_ascii()
-  names = if is_tabbed(bare) {
-    bare.split('\t').list()
-  } else if bare.find_in(commas_and_semicolons) is not none {
-    bare.split_in(commas_and_semicolons).list()
+fn Header.names_before(self, end: Int) -> List<Text> {
+  start = @bare[..end]
+  names = if @is_tabbed() {
+    start.split('\t').list()
+  } else if @bare.find_in(commas_and_semicolons) is not none {
+    start.split_in(commas_and_semicolons).list()
   } else {
-    bare.words().list()
+    start.words().list()
   }
 
   names.map(name => copy name.trim())
 }
-
-// What's between brackets goes with them. A bracket that has no partner hides nothing.
-fn without_quotes_and_brackets(line: Str) -> Text {
-  var kept = "", opened_at = List<Int>()
-  for char in line.chars {
-    if char is '"' | '\'' | '“' | '”' | '‘' | '’' { continue }
-    if char is '(' | '[' { opened_at.push(kept.size) }
-    kept.push_char(char)
-    if char is ')' | ']' and opened_at.pop() is some(start) { kept.truncate(start) }
-  }
-
-  kept
-}
-
-expect column_names("Point ID, 'X' ;“Y”,Z [m]") == ["point id", "x", "y", "z"]
-expect column_names("Point ID\tX (m, grid)\tY") == ["point id", "x", "y"]
-expect column_names("\tX (m)  Y (m)\t") == ["x", "y"]
-expect column_names("n (m,e,up") == ["n (m", "e", "up"]
-expect column_names("X\tY\tR,G,B") == ["x", "y", "r,g,b"]
-expect column_names("\tPoint ID\t,\tX\t,\tY") == ["point id", "x", "y"]

@@ -1,6 +1,6 @@
 // Reads a point file, which has east, north and up on each line.
 import vectors
-import ./header
+import ./header { Header }
 
 pub type Point = vectors.Vec3<F64>
 
@@ -15,16 +15,29 @@ pub table Unit | micrometres: F64 {
 // it, an F64 can no longer hold a position to the micrometre.
 const max_coordinate = 1e14
 
-pub table Problem | message: Str {
-  not_a_point     | "expected three numbers: east, north and up"
-  commas_inside   | "a number seems to have a comma in it: write 1234.5, and not 1234,5 or 1,234.5"
-  out_of_range    | "a coordinate must be a finite number within 100,000 km of the origin"
-  wrong_order     | "the header's columns must be east, north and up, in that order"
+pub type Problem =
+  | not_a_point
+  | commas_inside
+  | out_of_range
+  | wrong_order
+  | wrong_unit(named: Unit, in_use: Unit)
+
+fn Problem.message(self) -> Text {
+  match self {
+    :not_a_point => "expected three numbers: east, north and up"
+    :commas_inside =>
+      "a number seems to have a comma in it: write 1234.5, and not 1234,5 or 1,234.5"
+    :out_of_range => "a coordinate must be a finite number within 100,000 km of the origin"
+    :wrong_order => "the header's columns must be east, north and up, in that order"
+    :wrong_unit(named, in_use) =>
+      "the header names the unit {named}, but the unit in use is {in_use}. "
+        + "All three coordinates are read in the unit of --units"
+  }
 }
 
 pub data BadLine { number: Int, problem: Problem }
 
-pub fn BadLine.message(self) -> Text { "line {@number}: {@problem.message}" }
+pub fn BadLine.message(self) -> Text { "line {@number}: {@problem.message()}" }
 
 // The points are in the file's order and in its unit. `count` is how many its header promises.
 pub type Scan {
@@ -51,7 +64,12 @@ pub fn Scan.add_line(edit self, line: [u8]) {
   fields = split_fields(line, separator)
   if separator == :tab { @has_tabbed_line = true }
   if @points.is_empty() and not @has_header and is_header(line, separator, fields) {
-    if not header.is_in_order(line) { fail BadLine { number: @lines_read, problem: :wrong_order } }
+    names = Header.new(line)
+    if not names.is_in_order() { fail BadLine { number: @lines_read, problem: :wrong_order } }
+    if names.other_unit(@unit) is some(named) {
+      fail BadLine { number: @lines_read, problem: :wrong_unit(named, @unit) }
+    }
+
     @has_header = true
     @count = parse_count(fields) else 0
     return
