@@ -144,6 +144,12 @@ test "between tabs, a number may be padded, and further columns may hold anythin
   )
 }
 
+test "a carriage return alone ends a line, in a whole file or in a part of one" with scenarios {
+  expect_wall(
+    each("-1 10 0\n1 10 0\r\n1 10 2\n-1 10 2\r# the bulge\r0 9.5 1\r", wall.replace("\n", "\r"))
+  )
+}
+
 test "a header with its columns in another order is refused by its line" with scenarios {
   points = each(
     "north,east,up\n10,-1,0\n10,1,0\n10,1,2\n10,-1,2\n9.5,0,1\n",
