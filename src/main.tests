@@ -150,6 +150,47 @@ test "a carriage return alone ends a line, in a whole file or in a part of one" 
   )
 }
 
+table Ending      | text: Str {
+  line_feed       | "\n"
+  carriage_return | "\r"
+  both            | "\r\n"
+}
+
+table Entry    | text: Str {
+  blank        | ""
+  comment      | "# 1 2 3"
+  count        | "7"
+  header       | "x,y,z"
+  point        | "0.5 9.75 1"
+  tabbed_point | "-0.5\t9.9\t1.5\t7"
+  damaged      | "1 2"
+}
+
+test "the kind of line ending changes neither the points nor a refusal" (
+  drawn: List<(Entry, Ending)>,
+  wall_ending: Ending,
+) with scenarios {
+  var lines = drawn.map(((entry, ending)) => (copy entry.text, ending))
+  at = min(each(0, 1, 3), lines.size)
+  for point in wall.lines() { lines.insert(at, (copy point, wall_ending)) }
+
+  start = each("", "\u{feff}")
+  plain = start + lines.map(((line, _)) => "{line}\n").join("")
+  var mixed = copy start
+  for (line, ending) in lines {
+    // A blank line's line feed would make a pair with the carriage return before it.
+    would_pair = mixed.ends_with("\r") and line.is_empty() and ending == :line_feed
+    mixed.add("{line}{if would_pair { "\r\n" } else { ending.text }}")
+  }
+
+  with_scan(plain, () => {
+    (expected, mesh) = (run_command("face.xyz 100 --mesh plain.obj"), read_file("plain.obj"))
+    write_file("face.xyz", mixed)
+    expect run_command("face.xyz 100 --mesh mixed.obj") == expected
+    expect read_file("mixed.obj") == mesh
+  })
+}
+
 test "a header with its columns in another order is refused by its line" with scenarios {
   points = each(
     "north,east,up\n10,-1,0\n10,1,0\n10,1,2\n10,-1,2\n9.5,0,1\n",
