@@ -20,6 +20,7 @@
 13. An STL has the triangles that the OBJ would have, in the same order, with their corners in the same order.
 14. The mesh's format never changes my map.
 15. In a tab-separated file, each coordinate is read whole from its own column, or the run is refused and writes nothing.
+16. The kind of line ending never changes my points.
 
 ## Other rules
 - The spec's "stated tolerance" is 0.01 mm.

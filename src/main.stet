@@ -6,6 +6,7 @@ import ./cleaning { Selection, is_wanted }
 import ./delaunay { Surface }
 import ./frame { Frame }
 import ./levels { depth_text }
+import ./lines
 import ./mesh { Mesh, uses_only }
 import ./obj
 import ./orientation { Face }
@@ -63,13 +64,19 @@ claim never uses io.save_or_print except [run]
 // damage the scan.
 type Failure = bad_scan(Text) | cannot_start(Text) | write_failed(Text) | stderr_is_scan
 
+fn each_line<E>(path: Path, handle: fn([u8]) fails E) {
+  var reader = io.reader(path), splitter = lines.Splitter.new()
+  while reader.next() is some(chunk) { splitter.add(chunk, handle) }
+  splitter.finish(handle)
+}
+
 fn read_scan(path: Path, unit: scan.Unit) -> Scan {
   claim if succeeds { result.points.size >= result.count }
 
   // A cut usually breaks a line, so in a file that's short so far, a bad line waits for the next.
   var scanned = Scan.new(unit), broken: scan.BadLine? = none
   {
-    io.reader(path).each_line(system.no_limit, line => {
+    each_line(path, line => {
       if broken is some(bad) { fail bad }
       scanned.add_line(line) catch bad {
         if not scanned.is_short() { fail bad }
