@@ -85,7 +85,7 @@ pub fn Scan.add_line(edit self, line: [u8]) {
   }
 
   @points.push(point)
-  if separator == :tab { return }
+  if separator == :tab or @has_plain_point { return }
 
   if not has_empty_cell(line) {
     @has_plain_point = true
@@ -121,21 +121,22 @@ fn separator_of(content: [u8]) -> Separator {
 
 // Returns the first three columns. Further ones, such as intensity and color, are ignored.
 fn split_fields(line: [u8], separator: Separator) -> List<[u8]> {
-  var fields = match separator {
-    :semicolon => line.split(';').list()
-    :comma => line.split(',').list()
-    :tab => line.split('\t').list()
-    :space => line.words().list()
+  match separator {
+    :semicolon => first_three(line.split(';'))
+    :comma => first_three(line.split(','))
+    :tab => first_three(line.split('\t'))
+    :space => first_three(line.words())
   }
+}
 
-  fields.truncate(3)
-  fields
+fn first_three<I: Iterator>(take parts: I) -> List<I.Item> {
+  var found = List<I.Item>()
+  while found.size < 3 and parts.next() is some(part) { found.push(part) }
+  found
 }
 
 // Whether tabs would split the line into three columns or more, with one of those three empty.
 fn has_empty_cell(line: [u8]) -> Bool {
-  if not line.has('\t') { return false }
-
   cells = split_fields(line, :tab)
   cells.size == 3 and cells.any(cell => cell.trim().is_empty())
 }
