@@ -52,6 +52,7 @@
 - A header's unit may have spaces or quotes around it in its brackets, and those may follow other brackets or be inside them. Brackets with no name before them in their column say nothing. A header that's wrong in both ways is refused for its order.
 - A header that's one whole number is a count. If the file is short of it and ends in a broken line, the refusal gives that line's number too. A cut in the last number of the last point can't be seen.
 - Fewer than three points are refused, and so are points on one line: those whose width is under a micrometre, or under a millionth of their length.
+- A hole is blank. Where it makes the map smaller, the tints run across the holes, which are then painted white. So removing that white in an editor shows tints there, which mean nothing. Contour lines never cross a hole.
 - A heading that would reach the north mark is set in smaller type. A file name that wouldn't fit at 14 pixels also loses its middle to "…". The SVG's own title keeps the whole name.
 - The mesh's format goes by the name that's given, and not by where a link leads. So `/dev/stdout` gets an OBJ.
 - An STL is binary and little-endian. Its heading is `relief mesh, unit m`, with the unit in use, padded with spaces to 80 bytes. Its corners are the OBJ's vertices, rounded to the nearest 32-bit floats.

@@ -6,6 +6,7 @@ import vectors { vec2 }
 import ./delaunay { Edge, Surface }
 import ./grid { Micrometres, Spot }
 import ./mesh { Mesh, Triangle }
+import ./patches { Patches }
 
 pub type Position = vectors.Vec2<F64>
 
@@ -13,7 +14,7 @@ pub type Position = vectors.Vec2<F64>
 pub type Line = List<Position>
 
 // The rock that stands further out is on each line's left. `outline` is the closed lines around
-// all of that rock, which follow the rim where they have to.
+// all of that rock, which cross a backing's patches, and follow its rim where they have to.
 pub data Contour { level: Micrometres, lines: List<Line>, outline: List<Line> }
 
 // The lines' straight pieces are exactly the level's crossings of the mesh's triangles. A triangle
@@ -52,13 +53,60 @@ spec fn meets(below: Spot, above: Spot, level: Micrometres, at: Position) -> Boo
 // A mesh's corners are all in range, so the default is never used.
 spec fn spot_at(spots: [Spot], corner: Int) -> Spot { spots.get(corner) else Spot { x: 0, y: 0 } }
 
+// The ground that outlines are drawn on, which is the mesh and any patches over its holes.
+pub data Backing { spots: [Spot], patches: [Triangle], rim: [Edge] }
+
+pub fn Backing.new(surface: Surface, patches: Patches? = none) -> Backing {
+  match patches {
+    some(given) => Backing { spots: given.spots, patches: given.triangles, rim: given.rim }
+    none => Backing { spots: surface.mesh.spots, patches: [], rim: surface.rim }
+  }
+}
+
+// Returns patches if they'd shorten the outlines. Without them, each outline goes around every hole
+// that's above its level, which is still the shorter way for few levels, or a few large holes.
+pub fn useful_patches(surface: Surface, levels: [Micrometres]) -> Patches? {
+  if surface.left_out.is_empty() { return none }
+
+  // Making a patch takes about as long as drawing a segment, and it may yet prove useless.
+  unpatched = Backing.new(surface).segment_count(levels)
+  if unpatched <= 2 * surface.left_out.size { return none }
+
+  // Their own rim is drawn once more, under all the tints.
+  patches = Patches.over(surface)
+  patched = Backing.new(surface, patches).segment_count(levels) + patches.rim.size
+  if patched < unpatched { patches } else { none }
+}
+
+// How many segments the outlines have, besides those of the contours themselves.
+fn Backing.segment_count(self, levels: [Micrometres]) -> Int {
+  along_rim = @rim.sum(edge => count_up_to(levels, top_of(@spots, edge)))
+  along_rim + @patches.sum(patch => {
+    count_up_to(levels, highest(@spots, patch)) - count_up_to(levels, lowest(@spots, patch))
+  })
+}
+
+fn count_up_to(levels: [Micrometres], depth: Int) -> Int {
+  levels.partition_point(level => level <= depth)
+}
+
+fn top_of(spots: [Spot], edge: Edge) -> Int { max(spots[edge.from].depth, spots[edge.to].depth) }
+
 // Only one contour is in memory at a time.
-pub fn trace<E>(surface: Surface, levels: [Micrometres], handle: fn(Contour) fails E) {
+pub fn trace<E>(
+  surface: Surface,
+  backing: Backing,
+  levels: [Micrometres],
+  handle: fn(Contour) fails E,
+) {
   proved require is_increasing(levels)
 
   spots = surface.mesh.spots
-  var waiting = lowest_last(surface.mesh, levels), crossed = List<Triangle>()
+  var waiting = lowest_last(spots, surface.mesh.triangles, levels), crossed = List<Triangle>()
+  var patches_waiting = lowest_last(backing.spots, backing.patches, levels)
+  var patches_crossed = List<Triangle>(), rim = copy backing.rim
   for at, level in levels {
+    invariant is_lowest_last(backing.spots, patches_waiting)
     invariant is_lowest_last(spots, waiting)
     invariant every t in waiting { surface.mesh.triangles.has(t) }
     invariant every t in crossed {
@@ -72,24 +120,27 @@ pub fn trace<E>(surface: Surface, levels: [Micrometres], handle: fn(Contour) fai
     }
 
     advance(spots, edit waiting, edit crossed, level)
-    handle(contour_at(surface, crossed, level))
+    advance(backing.spots, edit patches_waiting, edit patches_crossed, level)
+    rim.retain(edge => top_of(backing.spots, edge) >= level)
+    reached = Backing { spots: backing.spots, patches: patches_crossed, rim }
+    handle(contour_at(surface, crossed, reached, level))
   }
 }
 
 // Returns the triangles that some level crosses.
-fn lowest_last(mesh: Mesh, levels: [Micrometres]) -> List<Triangle> {
+fn lowest_last(spots: [Spot], triangles: [Triangle], levels: [Micrometres]) -> List<Triangle> {
   proved require is_increasing(levels)
-  claim is_lowest_last(mesh.spots, result)
-  claim every t in result { mesh.triangles.has(t) }
-  claim every t in mesh.triangles {
+  claim is_lowest_last(spots, result)
+  claim every t in result { triangles.has(t) }
+  claim every t in triangles {
     every level in levels {
-      if spans(mesh.spots, t, level) { result.has(t) }
+      if spans(spots, t, level) { result.has(t) }
     }
   }
 
-  var triangles = mesh.triangles.filter(triangle => spans_a_level(mesh.spots, triangle, levels))
-  triangles.sort_by_int(triangle => -lowest(mesh.spots, triangle))
-  triangles
+  var spanning = triangles.filter(triangle => spans_a_level(spots, triangle, levels))
+  spanning.sort_by_int(triangle => -lowest(spots, triangle))
+  spanning
 }
 
 // Takes up the triangles that begin below the level, and drops those that end below it.
@@ -114,7 +165,13 @@ fn advance(spots: [Spot], edit waiting: List<Triangle>, edit crossed: List<Trian
   crossed.retain(triangle => highest(spots, triangle) >= level)
 }
 
-fn contour_at(surface: Surface, crossed: [Triangle], level: Micrometres) -> Contour {
+// `reached` has just the patches that the level crosses.
+fn contour_at(
+  surface: Surface,
+  crossed: [Triangle],
+  reached: Backing,
+  level: Micrometres,
+) -> Contour {
   proved require every t: Triangle {
     crossed.has(t) == (surface.mesh.triangles.has(t) and spans(surface.mesh.spots, t, level))
   }
@@ -123,18 +180,19 @@ fn contour_at(surface: Surface, crossed: [Triangle], level: Micrometres) -> Cont
 
   spots = surface.mesh.spots
   segments = crossed.map(triangle => segment_across(spots, triangle, level))
-  along_rim = surface.rim.filter_map(edge => part_above(spots, edge, level))
+  across_patches = reached.patches.map(patch => segment_across(reached.spots, patch, level))
+  along_rim = reached.rim.filter_map(edge => part_above(reached.spots, edge, level))
   Contour {
     level,
     lines: to_lines(spots, segments, level),
-    outline: to_lines(spots, segments + along_rim, level),
+    outline: to_lines(reached.spots, segments + across_patches + along_rim, level),
   }
 }
 
 // The closed lines around all the triangles, and around any holes among them.
-pub fn rim_lines(surface: Surface) -> List<Line> {
-  segments = surface.rim.map(edge => Segment { from: :corner(edge.from), to: :corner(edge.to) })
-  to_lines(surface.mesh.spots, segments, 0)
+pub fn Backing.rim_lines(self) -> List<Line> {
+  segments = @rim.map(edge => Segment { from: :corner(edge.from), to: :corner(edge.to) })
+  to_lines(@spots, segments, 0)
 }
 
 fn lowest(spots: [Spot], triangle: Triangle) -> Int {

@@ -4,7 +4,7 @@ import ./levels
 
 fn traced(surface: Surface, levels: [Micrometres]) -> List<Contour> {
   var found = List<Contour>()
-  trace(surface, levels, contour => found.push(contour))
+  trace(surface, Backing.new(surface), levels, contour => found.push(contour))
   found
 }
 
@@ -110,4 +110,22 @@ test "so do contours on a mesh with holes, islands and triangles that touch at a
   spots =
     List.filled_by(70, _ => Spot { x: rng.below(12), y: rng.below(12), depth: rng.between(-4, 4) })
   expect_true_contours(triangulate_all(spots, each(2, 3)), 1)
+}
+
+test "patches change no contour, and its outline takes in just what's above it on them too" {
+  var rng = random.new(each(0..20))
+  spots =
+    List.filled_by(70, _ => Spot { x: rng.below(12), y: rng.below(12), depth: rng.between(-4, 4) })
+  surface = triangulate_all(spots, each(2, 3))
+  patched = Patches.over(surface)
+  trace(surface, Backing.new(surface, patched), levels.between(-4, 4, 1), contour => {
+    unpatched = traced(surface, levels.between(-4, 4, 1))[contour.level + 4]
+    on_patches = patched.triangles.sum(t => {
+      model([t.a, t.b, t.c].map(corner => patched.spots[corner]), contour.level).0
+    })
+
+    expect contour.lines == unpatched.lines
+    expect area_inside(contour.outline).is_near(area_inside(unpatched.outline) + on_patches, 1e-9)
+    expect contour.outline.all(line => line.first() == line.last())
+  })
 }

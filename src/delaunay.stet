@@ -7,8 +7,9 @@ import ./mesh { Draft, Mesh, Triangle, is_kept, uses_only }
 // A side that has a triangle only on its left.
 pub data Edge { from: Int, to: Int }
 
-// The rim goes around the triangles, and around any holes among them.
-pub data Surface { mesh: Mesh, rim: List<Edge> }
+// The rim goes around the triangles, and around any holes among them. `left_out` has the triangles
+// that were too long for the gap limit.
+pub data Surface { mesh: Mesh, rim: List<Edge>, left_out: List<Triangle> }
 
 // `chosen` has the indexes of the spots to use, and the others have no effect on the triangles.
 // Of several spots with the same x and y, only the outermost is used. Triangles with a side
@@ -25,8 +26,9 @@ pub fn triangulate(take spots: List<Spot>, chosen: [Int], max_gap: Int? = none) 
     builder.insert(spot, recent)
   }
 
-  rim = builder.rim(max_gap)
-  Surface { mesh: builder.draft.finish(max_gap), rim }
+  kept = builder.draft.triangles.map(triangle => is_kept(builder.draft.spots, triangle, max_gap))
+  (rim, left_out) = (builder.rim(kept), builder.left_out(kept))
+  Surface { mesh: builder.draft.finish(max_gap), rim, left_out }
 }
 
 // The sides of triangle t are numbered 3t, 3t + 1 and 3t + 2. A side's twin is the same line, as a
@@ -115,8 +117,7 @@ fn Builder.join(edit self, side: Int, twin: Int) {
   if twin != no_twin { @twins[twin] = side }
 }
 
-fn Builder.rim(self, max_gap: Int?) -> List<Edge> {
-  kept = @draft.triangles.map(triangle => is_kept(@draft.spots, triangle, max_gap))
+fn Builder.rim(self, kept: [Bool]) -> List<Edge> {
   var rim = List<Edge>()
   for side, twin in @twins {
     if kept[side / 3] and not kept[twin / 3] {
@@ -126,6 +127,15 @@ fn Builder.rim(self, max_gap: Int?) -> List<Edge> {
   }
 
   rim
+}
+
+fn Builder.left_out(self, kept: [Bool]) -> List<Triangle> {
+  var triangles = List<Triangle>()
+  for at, triangle in @draft.triangles {
+    if not kept[at] and not triangle.is_on_scaffold() { triangles.push(triangle) }
+  }
+
+  triangles
 }
 
 // Spots go in by rounds, each a random sample that's larger than the last, which keeps flips few

@@ -108,6 +108,8 @@ test "a gap limit leaves out just the long triangles, and the rim follows" (
   })
 
   expect surface.rim == unshared_sides(surface.mesh.triangles)
+  expect surface.left_out
+    == triangulate_all(spots).mesh.triangles.filter(t => not surface.mesh.triangles.has(t))
 }
 
 // On a lattice, the order of insertion settles many ties, so a far spot mustn't change that either.

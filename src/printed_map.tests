@@ -50,7 +50,9 @@ pub fn read_map(svg: Str) -> PrintedMap {
 }
 
 fn painted(text: Str, tag: Str) -> List<Text> {
-  all_after(text, tag).filter(element => before(element, ">").contains(`fill="#`))
+  all_after(text, tag).filter(element => {
+    [`fill="#`, `fill="white"`].any(fill => before(element, ">").contains(fill))
+  })
 }
 
 fn x_of(element: Str) -> F64 {

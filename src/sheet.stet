@@ -50,6 +50,13 @@ pub fn Sheet.is_well_inside(self, at: Position) -> Bool {
   min(room.x, room.y) >= 16.0
 }
 
+// A clockwise path that's a little outside the map, and clear of everything else on the page.
+pub fn Sheet.border_path(self) -> Text {
+  (near, far) = (@map_at - vec2(8.0, 8.0), @map_at + @map_size + vec2(8.0, 8.0))
+  (left, top, right, bottom) = (pixels(near.x), pixels(near.y), pixels(far.x), pixels(far.y))
+  "M{left},{top} {right},{top} {right},{bottom} {left},{bottom}Z"
+}
+
 // The top of the scale bar and the key.
 pub fn Sheet.footer_y(self) -> F64 { @size.y - 70.0 }
 

@@ -1,7 +1,7 @@
 // Draws the relief map.
 import markup
 import ./cleaning { Selection }
-import ./contours { Contour }
+import ./contours { Backing, Contour }
 import ./delaunay { Surface }
 import ./grid { Micrometres }
 import ./labels { Label }
@@ -82,7 +82,7 @@ pub fn write<E>(
   // Each contour runs where the rock is at its depth, all the way, and nowhere else.
   claim before draw_contour(contour, _, _) { contour.is_true_to(surface.mesh) }
 
-  rim = contours.rim_lines(surface)
+  rim = Backing.new(surface).rim_lines()
   sheet = Sheet.around(rim)
   (width, height) = (pixels(sheet.size.x), pixels(sheet.size.y))
   add("""
@@ -94,9 +94,12 @@ pub fn write<E>(
   add(line_of(strike_and_dip_symbol(face.attitude(), sheet)))
 
   rim_path = sheet.path(rim)
-  add(line_of("<path d='{rim_path}' fill='{relief.band_color(relief.low)}'/>"))
+  patches = contours.useful_patches(surface, relief.levels)
+  backing = Backing.new(surface, patches)
+  backing_path = if patches is none { rim_path } else { sheet.path(backing.rim_lines()) }
+  add(line_of("<path d='{backing_path}' fill='{relief.band_color(relief.low)}'/>"))
   var placed = List<Label>()
-  contours.trace(surface, relief.levels, contour => {
+  contours.trace(surface, backing, relief.levels, contour => {
     add(line_of(draw_contour(contour, relief, sheet)))
     if relief.is_index(contour.level) {
       for line in contour.lines {
@@ -105,6 +108,12 @@ pub fn write<E>(
       }
     }
   })
+
+  // This blanks the patches. The border and the rim run opposite ways, so it covers all but the
+  // rock. It hides the ends of the contours' ink too, but only where the rim's wider line would.
+  if patches is not none {
+    add(line_of("<path d='{sheet.border_path()}{rim_path}' fill='white'/>"))
+  }
 
   add(line_of("<path id='rim' d='{rim_path}' fill='none' stroke='{ink}' stroke-width='1.2'/>"))
   add(line_of(draw_labels(placed)))
