@@ -1,7 +1,6 @@
 # Notes
 
 ## Open questions about the spec
-- **What should `--mesh x.stl` do with a scan that's far from the origin, as on a map grid?** The ticket asks for 32-bit floats in the scan's own coordinates. At a northing of 5,000 km those are half a metre apart, which breaks rule 4, and much nearer they can turn over a thin triangle, which breaks rule 1. For now the rules win, and just those meshes are refused. Moving the STL to an origin of its own would save most of them, but it would no longer be in the scan's coordinates.
 - **Is `<TAB><TAB><TAB>9,8,7` a point?** It has no tab between two words, so by the rule for a line it's an indented point. But a spreadsheet writes a missed return with a colour that way, and rule 15 forbids reading it. For now, a line that tabs would split into three columns or more, with one of those three empty, is refused if the file is tab-separated. That's when some line is separated by tabs, and every point's line is either that or of this kind. In any other file it's a point.
 
 ## Rules that must always hold
@@ -55,7 +54,7 @@
 - A hole is blank. Where it makes the map smaller, the tints run across the holes, which are then painted white. So removing that white in an editor shows tints there, which mean nothing. Contour lines never cross a hole.
 - A heading that would reach the north mark is set in smaller type. A file name that wouldn't fit at 14 pixels also loses its middle to "…". The SVG's own title keeps the whole name.
 - The mesh's format goes by the name that's given, and not by where a link leads. So `/dev/stdout` gets an OBJ.
-- An STL is binary and little-endian. Its heading is `relief mesh, unit m`, with the unit in use, padded with spaces to 80 bytes. Its corners are the OBJ's vertices, rounded to the nearest 32-bit floats.
+- An STL is binary and little-endian. Its heading is `relief mesh, unit m`, with the unit in use, padded with spaces to 80 bytes. Its corners are the OBJ's vertices, rounded to the nearest 32-bit floats. They're in the scan's own coordinates, and are never moved to another origin, even on a map grid.
 - An STL is refused if that rounding would leave a corner over 0.01 mm from its scanned point, make two corners of a triangle the same, or flatten or turn over a triangle that's over 2 micrometres wide on the map. A thinner sliver is let through, as it is in an OBJ. Points that no triangle uses aren't judged. The exit code is 3, and no map or mesh is written.
 - An STL's normal has length 1, is at right angles to the corners as they're written, and is on the open-air side, even for a sliver that was turned over. A sliver that was flattened has the normal that it had before rounding.
 - With an STL, the summary's `mesh:` line ends in ", saved as STL".
