@@ -68,9 +68,10 @@ pub fn Backing.new(surface: Surface, patches: Patches? = none) -> Backing {
 pub fn useful_patches(surface: Surface, levels: [Micrometres]) -> Patches? {
   if surface.left_out.is_empty() { return none }
 
-  // Making a patch takes about as long as drawing a segment, and it may yet prove useless.
+  // Making patches takes about as long as drawing a segment for each, and one for every eight
+  // spots. They may yet prove useless, so there has to be twice that to gain.
   unpatched = Backing.new(surface).segment_count(levels)
-  if unpatched <= 2 * surface.left_out.size { return none }
+  if unpatched <= 2 * (surface.left_out.size + surface.mesh.spots.size / 8) { return none }
 
   // Their own rim is drawn once more, under all the tints.
   patches = Patches.over(surface)
