@@ -45,7 +45,7 @@
 - A level that's listed but has no line still counts toward the limit of 1,000.
 - A line that isn't a point, including one with `nan` or with commas inside its numbers, stops the run, and its number is given. So does a coordinate over 100,000 km, which is too large to hold to the micrometre.
 - A line is separated by commas or semicolons if one follows its first word. `1, 2, 3,255` is refused, since its last comma may be inside a number. `1,5,2,5,3,5`, with no spaces to tell by, is the point 1, 5, 2.
-- Unless it's a count, a first line isn't a header if a word in its first three columns starts like a number, even inside brackets. So `X (UTM 32N),Y (UTM 32N),Z` is refused as a damaged point. If it's separated by tabs, its first three words count too, wherever they are.
+- Unless it's a count, a first line isn't a header if a word in its first three columns starts like a number, even inside brackets. So `X (UTM 32N),Y (UTM 32N),Z` is refused as a damaged point. If it's separated by tabs, what counts is its first three words, wherever they are, and the first word of each of those columns.
 - A header is refused if the first column that it names as east isn't column 1, or likewise north column 2, or up column 3. East is `x`, `e`, `east` or `easting`, north is `y`, `n`, `north` or `northing`, and up is `z`, `up`, `elevation` or `height`. Other names say nothing.
 - In judging a header's order, case, quotes of any kind, spaces around a name, and anything in round or square brackets are ignored. What's left is split at its tabs if one comes between two names before any comma or semicolon, or else at its commas and semicolons, or else at its spaces. An empty name counts as a column, so `,x,y,z` is refused, and so is a tab before a tab-separated `x`.
 - A header's unit may have spaces or quotes around it in its brackets, and those may follow other brackets or be inside them. Brackets with no name before them in their column say nothing. A header that's wrong in both ways is refused for its order.

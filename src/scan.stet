@@ -141,10 +141,13 @@ fn has_empty_cell(line: [u8]) -> Bool {
   cells.size == 3 and cells.any(cell => cell.trim().is_empty())
 }
 
-// Empty columns between tabs don't make a header of a line such as "\t\t\t255".
+// Between tabs, it goes by the first three words too, so that empty columns don't make a header of
+// "\t\t\t255". After those, a name may hold a number, as "Height (NAVD 88)" does.
 fn is_header(line: [u8], separator: Separator, fields: [[u8]]) -> Bool {
-  are_names_or_count(fields)
-    and (separator != :tab or are_names_or_count(split_fields(line, :space)))
+  if separator != :tab { return are_names_or_count(fields) }
+
+  are_names_or_count(split_fields(line, :space))
+    and not fields.any(field => starts_like_a_number(field.trim()))
 }
 
 // A header names the columns, or gives the count of points, as in a .pts file.

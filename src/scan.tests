@@ -37,6 +37,11 @@ test "a further column may hold a comma or a semicolon, and its name a number" {
   expect read_text(text) == [vectors.vec3(1.0, 2.0, 3.0)]
 }
 
+test "a tab-separated header may have a number inside a name, after its first three words" {
+  expect read_text("Easting (m)\tNorthing (m)\tHeight (NAVD 88)\n1\t2\t3")
+    == [vectors.vec3(1.0, 2.0, 3.0)]
+}
+
 // The pieces that further columns are made of.
 table Scrap | text: Str {
   space     | " "
