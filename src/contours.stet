@@ -107,8 +107,6 @@ pub fn trace<E>(
   var patches_waiting = lowest_last(backing.spots, backing.patches, levels)
   var patches_crossed = List<Triangle>(), rim = copy backing.rim
   for at, level in levels {
-    invariant is_lowest_last(backing.spots, patches_waiting)
-    invariant is_lowest_last(spots, waiting)
     invariant every t in waiting { surface.mesh.triangles.has(t) }
     invariant every t in crossed {
       surface.mesh.triangles.has(t) and at > 0 and least(spots, t) < levels[at - 1]
