@@ -1,8 +1,5 @@
 # Notes
 
-## Open questions about the spec
-- **Is `<TAB><TAB><TAB>9,8,7` a point?** It has no tab between two words, so by the rule for a line it's an indented point. But a spreadsheet writes a missed return with a colour that way, and rule 15 forbids reading it. For now, a line that tabs would split into three columns or more, with one of those three empty, is refused if the file is tab-separated. That's when some line is separated by tabs, and every point's line is either that or of this kind. In any other file it's a point.
-
 ## Rules that must always hold
 1. Every triangle has three different corners, and each is one of my points. It has some area, and its corners run counterclockwise as seen from the open air.
 2. No two triangles overlap on the map.
@@ -45,6 +42,7 @@
 - A level that's listed but has no line still counts toward the limit of 1,000.
 - A line that isn't a point, including one with `nan` or with commas inside its numbers, stops the run, and its number is given. So does a coordinate over 100,000 km, which is too large to hold to the micrometre.
 - A line is separated by commas or semicolons if one follows its first word. `1, 2, 3,255` is refused, since its last comma may be inside a number. `1,5,2,5,3,5`, with no spaces to tell by, is the point 1, 5, 2.
+- A row such as `<TAB><TAB><TAB>9,8,7`, which has no tab between two words, but which tabs would split into three columns or more with one of those three empty, is refused in a tab-separated file. That's a file in which some line is separated by tabs, and every point's line is either that or such a row. In any other file it's a point.
 - Unless it's a count, a first line isn't a header if a word in its first three columns starts like a number, even inside brackets. So `X (UTM 32N),Y (UTM 32N),Z` is refused as a damaged point. If it's separated by tabs, what counts is its first three words, wherever they are, and the first word of each of those columns.
 - A header is refused if the first column that it names as east isn't column 1, or likewise north column 2, or up column 3. East is `x`, `e`, `east` or `easting`, north is `y`, `n`, `north` or `northing`, and up is `z`, `up`, `elevation` or `height`. Other names say nothing.
 - In judging a header's order, case, quotes of any kind, spaces around a name, and anything in round or square brackets are ignored. What's left is split at its tabs if one comes between two names before any comma or semicolon, or else at its commas and semicolons, or else at its spaces. An empty name counts as a column, so `,x,y,z` is refused, and so is a tab before a tab-separated `x`.
