@@ -12,6 +12,7 @@ import ./printed_map {
   Pixel, PrintedMap, after, all_after, attribute, before, content, distance_to_lines, group, number,
   read_map, redness,
 }
+import ./saved_obj { SavedObj, read_obj }
 import ./saved_stl { Facet, read_facets }
 
 // A 2 m square that faces south, 10 m north of the scanner. Its middle bulges by 250 mm.
@@ -24,6 +25,8 @@ fn with_scan(points: Str, scene: fn()) {
 fn refusal(exit_code: u8, message: Str) -> CommandResult {
   CommandResult { exit_code, stderr: "relief: {message}\n" }
 }
+
+fn obj_at(name: Str) -> SavedObj { read_obj(read_file(name) else panic("it was saved")) }
 
 // Expects the refusal wherever the outputs would go, with no map printed and no file touched.
 fn expect_refusal(points: Str, interval: Str, expected: CommandResult) {
@@ -295,8 +298,7 @@ test "a point behind another isn't a vertex" with scenarios {
   with_scan("0 10.1 1\n{pyramid}", () => {
     expect run_command("face.xyz 100 --mesh face.obj").stderr
       .contains("4 triangles on 5 of the 6 points")
-    faces = (read_file("face.obj") else "").lines().filter(line => line.starts_with("f "))
-    expect faces.all(face => face.words().has("6") and not face.words().has("1"))
+    expect obj_at("face.obj").faces.all(face => face.has(6) and not face.has(1))
   })
 }
 
@@ -932,18 +934,12 @@ const rough_wall = """
 
   """
 
-// The numbers of the points that the mesh's triangles use, in order.
-fn corners_of(mesh: Str) -> List<Int> {
-  faces = mesh.lines().filter_map(line => line.strip_prefix("f "))
-  Set.of(faces.flat_map(face => face.words().filter_map(word => word.to_int()))).keys().sorted()
-}
-
 test "thinning keeps each square's middle point, and doesn't fit the plane again" with scenarios {
   with_scan(rough_wall, () => {
     ran = run_command("face.xyz 100 --thin 1000 -o map.svg --mesh face.obj")
     expect ran.exit_code == 0 and ran.stderr.contains("clean: 0 cropped, 0 stray, 12 thinned\n")
     expect ran.stderr.ends_with("8 of the 20 points\ndepth: -70 to +200 mm, with 3 levels\n")
-    expect corners_of(read_file("face.obj") else "") == [3, 5, 8, 10, 13, 15, 18, 20]
+    expect obj_at("face.obj").corners() == [3, 5, 8, 10, 13, 15, 18, 20]
   })
 }
 
@@ -954,7 +950,7 @@ test "the squares have a corner at the mean, and own their left and bottom edges
   lines = List.filled_by(9, i => "{100.3 + F64(i % 3)} 10 {7.7 + F64(i / 3)}\n")
   with_scan(lines.join(""), () => {
     expect run_command("face.xyz 100 --thin 2000 --facing {facing} --mesh face.obj").exit_code == 0
-    expect corners_of(read_file("face.obj") else "") == kept
+    expect obj_at("face.obj").corners() == kept
   })
 }
 
@@ -1016,12 +1012,6 @@ fn raw_points(seed: Int) -> List<[Int; 3]> {
 
 fn file_of(points: [[Int; 3]]) -> Text { points.map(p => "{p[0]} {p[1]} {p[2]}\n").join("") }
 
-fn lines_of(kind: Str, mesh: Text?) -> List<List<F64>> {
-  (mesh else "").lines()
-    .filter_map(line => line.strip_prefix(kind))
-    .map(line => line.words().map(number))
-}
-
 test "cropped and stray points have no effect on the map, but are counted, and listed in the mesh" (
   seed: u32,
 ) with scenarios {
@@ -1042,7 +1032,7 @@ test "cropped and stray points have no effect on the map, but are counted, and l
   options = "5 --units cm --mesh face.obj {each("", "--thin 25", "--thin 15 --max-gap 30")}"
   with_scan(file_of(left.map(i => points[i])), () => {
     plain = run_command("face.xyz {options}")
-    plain_faces = lines_of("f ", read_file("face.obj"))
+    plain_faces = obj_at("face.obj").faces
     write_file("face.xyz", file_of(points))
     cleaned =
       run_command("face.xyz {options} --keep :3,:,: --keep :,:,0: --cut -1:0,:,1:1 --strays 30")
@@ -1052,14 +1042,13 @@ test "cropped and stray points have no effect on the map, but are counted, and l
       map => map.lines().filter(line => not line.contains("Cleaned")).join("\n")
     )
     expect drawings[0] == drawings[1]
-    expect lines_of("f ", read_file("face.obj")) == plain_faces.map(
-      face => face.map(corner => F64(left[(corner.to_int() else panic("it's whole")) - 1] + 1))
-    )
 
-    vertices = lines_of("v ", read_file("face.obj"))
+    SavedObj { vertices, faces } = obj_at("face.obj")
+    expect faces == plain_faces.map(face => face.map(corner => left[corner - 1] + 1))
     expect vertices.size == points.size
     for i, vertex in vertices {
-      expect [0, 1, 2].sum(axis => (vertex[axis] - F64(points[i][axis])).powi(2)).sqrt() <= 0.001
+      [east, north, up] = points[i]
+      expect (vertex - vec3(F64(east), F64(north), F64(up))).length() <= 0.001
     }
 
     kept = number(before(after(cleaned.stdout, "Cleaned: "), " of 103 points"))
@@ -1141,11 +1130,8 @@ test "an STL has the OBJ's triangles in the OBJ's order, and the map is the same
     expect as_stl.exit_code == 0 and as_stl.stdout == as_obj.stdout
     expect as_stl.stderr == as_obj.stderr.replace(" points\n", " points, saved as STL\n")
 
-    vertices = lines_of("v ", read_file("face.obj")).map(v => vec3(v[0], v[1], v[2]))
-    rounded = lines_of("f ", read_file("face.obj")).map(face => face.map(corner => {
-      vertices[(corner.to_int() else panic("it's whole")) - 1].to_f32().to_f64()
-    }))
-
+    SavedObj { vertices, faces } = obj_at("face.obj")
+    rounded = faces.map(face => face.map(corner => vertices[corner - 1].to_f32().to_f64()))
     expect saved_facets("face.stl").map(facet => facet.corners) == rounded
     for facet in saved_facets("face.stl") { facet.expect_true_normal(outward) }
   })

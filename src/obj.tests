@@ -3,6 +3,7 @@ import vectors { vec3 }
 import extra/space/shapes
 import ./every_spot { triangulate_all }
 import ./plane
+import ./saved_obj { SavedObj, read_obj }
 
 // The distances are measured on the file's text, as someone who checks it would.
 test "each scanned point lies on its triangles as they're written" (seed: u32, unit: Unit) {
@@ -18,16 +19,9 @@ test "each scanned point lies on its triangles as they're written" (seed: u32, u
   var file = List<u8>()
   write(turn_back(frame, mesh.spots, scanned), mesh.triangles, unit, piece => file.extend(piece))
 
-  var vertices = List<Point>(), faces = 0
-  for line in file.split('\n') {
-    [kind, first, second, third] = line.words().list() else continue
-    if kind == "v".bytes {
-      vertices.push(vec3(number(first), number(second), number(third)))
-      continue
-    }
-
-    faces += 1
-    [a, b, c] = [index(first), index(second), index(third)]
+  SavedObj { vertices, faces } = read_obj(file.utf8() else panic("an OBJ is text"))
+  for face in faces {
+    [a, b, c] = [face[0] - 1, face[1] - 1, face[2] - 1]
     for corner in [a, b, c] {
       point = scanned.points[corner]
       nearest = shapes.closest_point_on_triangle(point, vertices[a], vertices[b], vertices[c])
@@ -35,12 +29,8 @@ test "each scanned point lies on its triangles as they're written" (seed: u32, u
     }
   }
 
-  expect vertices.size == 12 and faces >= 10
+  expect vertices.size == 12 and faces.size >= 10
 }
-
-fn number(word: [u8]) -> F64 { word.to_float() else panic("it's a number") }
-
-fn index(word: [u8]) -> Int { (word.to_int() else panic("it's a whole number")) - 1 }
 
 test "the tolerance is 0.01 mm in any unit" {
   expect is_within_tolerance(vec3(0.0, 0.000009, 0.0), Point.zero(), :m)
