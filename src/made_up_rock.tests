@@ -7,6 +7,9 @@ import vectors { Vec2, vec3 }
 pub const columns = 6
 pub const rows = 4
 
+pub type Facing = Int where 0 <= it < 360
+pub type Lean = Int where -89 <= it <= 89
+
 // The depth at a point is its column's part plus its row's. So each cell is flat, and it doesn't
 // matter which diagonal the program cuts it by. `lean` is how many degrees above the horizon the
 // face looks, so it's negative for an overhang.

@@ -6,7 +6,7 @@ import server/scenarios {
   CommandResult, check_all_or_nothing, main_host, read_file, read_file_bytes, run_command,
   write_file,
 }
-import ./made_up_rock { Rock, columns, rows }
+import ./made_up_rock { Facing, Lean, Rock, columns, rows }
 import ./printed_headings { read_headings, read_title }
 import ./printed_map {
   Pixel, PrintedMap, after, all_after, attribute, before, content, distance_to_lines, group, number,
@@ -18,12 +18,38 @@ import ./saved_stl { Facet, read_facets }
 // A 2 m square that faces south, 10 m north of the scanner. Its middle bulges by 250 mm.
 const pyramid = "-1 10 0\n1 10 0\n1 10 2\n-1 10 2\n0 9.75 1\n"
 
+// The same square, with a bulge of 500 mm.
+const wall = "-1 10 0\n1 10 0\n1 10 2\n-1 10 2\n0 9.5 1\n"
+
+// The wall on a map grid.
+const wall_on_grid = """
+  432099 5100210 900
+  432101 5100210 900
+  432101 5100210 902
+  432099 5100210 902
+  432100 5100209.5 901
+
+  """
+
+// A wall that's 1 m wide and 9 m high, so its page is as narrow as any. It overhangs to the
+// north-west, which makes the other headings long too.
+const tall_wall = "10 -10 0\n10.7 -9.3 0\n9 -7.6 9\n8.3 -8.3 9\n"
+
+const origin_warning = "warning: open air is taken to be the origin's side. If the scanner didn't stand there, give --facing\n"
+
 fn with_scan(points: Str, scene: fn()) {
   scenarios.run(main, autostart: false, files: [("face.xyz", points)], scene)
 }
 
 fn refusal(exit_code: u8, message: Str) -> CommandResult {
   CommandResult { exit_code, stderr: "relief: {message}\n" }
+}
+
+fn too_many_levels(count: Str) -> CommandResult {
+  refusal(
+    2,
+    "the map would have {count} levels, and the limit is 1,000. The interval is in millimetres",
+  )
 }
 
 fn obj_at(name: Str) -> SavedObj { read_obj(read_file(name) else panic("it was saved")) }
@@ -64,8 +90,6 @@ test "a guess at the outside is admitted, and --facing settles it" with scenario
     expect run_command("face.xyz 100 --facing {each("361", "-1", "nan")}").exit_code == 2
   })
 }
-
-const origin_warning = "warning: open air is taken to be the origin's side. If the scanner didn't stand there, give --facing\n"
 
 // This wall faces north, and the origin of its site grid is inside the hill.
 test "a side that's taken from the origin is admitted, and --facing settles it" with scenarios {
@@ -382,15 +406,8 @@ test "the interval is a positive number of millimetres, to three places" with sc
   })
 }
 
-fn too_many_levels(count: Str) -> CommandResult {
-  refusal(
-    2,
-    "the map would have {count} levels, and the limit is 1,000. The interval is in millimetres",
-  )
-}
-
 test "a map of 1,001 levels is refused" with scenarios {
-  expect_refusal("-1 10 0\n1 10 0\n1 10 2\n-1 10 2\n0 9.5 1\n", "0.5", too_many_levels("1,001"))
+  expect_refusal(wall, "0.5", too_many_levels("1,001"))
 }
 
 test "so is a map with more levels than memory could hold" with scenarios {
@@ -442,10 +459,6 @@ test "the page holds the scale bar and the north mark, with their captions in pl
       """)
   })
 }
-
-// A wall that's 1 m wide and 9 m high, so its page is as narrow as any. It overhangs to the
-// north-west, which makes the other headings long too.
-const tall_wall = "10 -10 0\n10.7 -9.3 0\n9 -7.6 9\n8.3 -8.3 9\n"
 
 fn draw_tall_wall(name: Str, options: Str) -> Text {
   write_file(name, tall_wall)
@@ -565,10 +578,6 @@ test "the same rock gives the same map in every unit, and its mesh keeps the uni
     expect run_command("face.xyz 25 --units ft").stdout == ran.stdout
   })
 }
-
-// The tests below map a rock of known shape, and read the map back.
-type Facing = Int where 0 <= it < 360
-type Lean = Int where -89 <= it <= 89
 
 // In the rock's steps. Many of its points are exactly at a level.
 const interval_steps = 3
@@ -757,8 +766,7 @@ test "level ground has north at the top, and so does a level roof seen from belo
   })
 }
 
-// The tests below clean a scan. This wall's middle bulges by 500 mm, and it stands on some ground.
-const wall = "-1 10 0\n1 10 0\n1 10 2\n-1 10 2\n0 9.5 1\n"
+// The wall stands on this.
 const ground = "-1 7 -0.1\n1 7 -0.1\n0 8 -0.1\n"
 
 test "a keep box crops the ground, which still meets the header's count" with scenarios {
@@ -841,15 +849,6 @@ fn too_little_left(reason: Str, left: Str, box: Str) -> CommandResult {
 }
 
 const too_few = "a plane needs at least three points"
-
-const wall_on_grid = """
-  432099 5100210 900
-  432101 5100210 900
-  432101 5100210 902
-  432099 5100210 902
-  432100 5100209.5 901
-
-  """
 
 test "if too little is left, the refusal says how much, and where the points are" with scenarios {
   (options, reason, left) = each(
