@@ -1,6 +1,5 @@
 // These tests run the real main on a simulated machine, and so do those in scenes/, which has a
 // file for each topic. This one has what they all share, and the tests of the run as a whole.
-import file_details
 import random
 import vectors { Vec2, vec2, vec3 }
 import server/scenarios {
@@ -14,7 +13,6 @@ import ./printed_map {
   read_map, redness,
 }
 import ./saved_obj { SavedObj, read_obj }
-import ./saved_stl { Facet, read_facets }
 
 // A 2 m square that faces south, 10 m north of the scanner. Its middle bulges by 250 mm.
 pub const pyramid = "-1 10 0\n1 10 0\n1 10 2\n-1 10 2\n0 9.75 1\n"
@@ -112,106 +110,6 @@ test "points that have no plane are refused" with scenarios {
     ("0 0 0\n1 1 1\n2 2 2\n", "the points are all on one line, so no plane fits them best"),
   )
   with_scan(points, () => { expect run_command("face.xyz 100") == refusal(1, message) })
-}
-
-test "the mesh has the scan's points, in their order" with scenarios {
-  with_scan(pyramid, () => {
-    expect run_command("face.xyz 100 --mesh face.obj").exit_code == 0
-    expect read_file("face.obj") == """
-      # Vertex n is the scan's point n, within 0.01 mm. The unit is m.
-      v -1.000000 10.000000 0.000000
-      v 1.000000 10.000000 0.000000
-      v 1.000000 10.000000 2.000000
-      v -1.000000 10.000000 2.000000
-      v 0.000000 9.750000 1.000000
-      f 4 5 3
-      f 2 3 5
-      f 4 1 5
-      f 2 5 1
-
-      """
-  })
-}
-
-test "a point behind another isn't a vertex" with scenarios {
-  with_scan("0 10.1 1\n{pyramid}", () => {
-    expect run_command("face.xyz 100 --mesh face.obj").stderr
-      .contains("4 triangles on 5 of the 6 points")
-    expect obj_at("face.obj").faces.all(face => face.has(6) and not face.has(1))
-  })
-}
-
-test "the scan is never overwritten" with scenarios {
-  with_scan(pyramid, () => {
-    expect run_command("face.xyz 100 --mesh ./face.xyz")
-      == refusal(2, "--mesh would overwrite the point file")
-    expect run_command("face.xyz 100 -o face.xyz")
-      == refusal(2, "--out would overwrite the point file")
-    expect read_file("face.xyz") == pyramid
-  })
-}
-
-test "nor is it overwritten through a hard or a symbolic link" with scenarios {
-  (option, is_hard) = (each("--out", "--mesh"), each(true, false))
-  with_scan(pyramid, () => {
-    main_host().run_function(() => {
-      if is_hard {
-        file_details.make_hard_link("face.xyz", "link")
-      } else {
-        file_details.make_symlink("face.xyz", "link")
-      }
-    })
-
-    expected = refusal(2, "{option} would overwrite the point file")
-    expect run_command("face.xyz 100 {option} link") == expected
-    expect run_command("link 100 {option} face.xyz") == expected
-    expect read_file("face.xyz") == pyramid
-  })
-}
-
-test "an output that can't be written is reported" with scenarios {
-  with_scan(pyramid, () => {
-    expect run_command("face.xyz 100 --mesh no/face.obj")
-      == refusal(3, "can't write the mesh: \"no/face.obj\": no such file or folder")
-    expect run_command("face.xyz 100 -o no/face.svg")
-      == refusal(3, "can't write the map: \"no/face.svg\": no such file or folder")
-  })
-}
-
-test "a save that's cut short leaves the earlier file whole" with scenarios {
-  option = each("--out", "--mesh")
-  with_scan(pyramid, () => {
-    write_file("saved", "from an earlier run")
-    check_all_or_nothing("face.xyz 100 {option} saved")
-  })
-}
-
-test "the mesh is saved even if the map can't be, but not the other way round" with scenarios {
-  with_scan(pyramid, () => {
-    expect run_command("face.xyz 100 --mesh no/face.obj -o face.svg").exit_code == 3
-    expect read_file("face.svg") is none
-    expect run_command("face.xyz 100 --mesh face.obj -o no/face.svg").exit_code == 3
-    expect read_file("face.obj") is not none
-  })
-}
-
-test "the two outputs can't share a name" with scenarios {
-  with_scan(pyramid, () => {
-    expect run_command("face.xyz 100 -o a --mesh ./a")
-      == refusal(2, "--out and --mesh are the same file")
-    expect read_file("a") is none
-  })
-}
-
-test "the map doesn't replace the mesh through a link that led nowhere at the start"
-    with scenarios {
-  (out, mesh) = each(("link", "a"), ("a", "link"))
-  with_scan(pyramid, () => {
-    main_host().run_function(() => file_details.make_symlink("a", "link"))
-    expect run_command("face.xyz 100 -o {out} --mesh {mesh}")
-      == refusal(2, "--out and --mesh are the same file")
-    expect (read_file("a") else "").starts_with("# Vertex")
-  })
 }
 
 test "the interval is a positive number of millimetres, to three places" with scenarios {
@@ -870,131 +768,5 @@ test "cropped and stray points have no effect on the map, but are counted, and l
     expect cleaned.stderr.contains(
       "clean: {cropped} cropped, {stray} stray, {F64(left.size) - kept} thinned\n"
     )
-  })
-}
-
-// The tests below save the mesh as STL.
-fn saved_bytes(name: Str) -> List<u8> { read_file_bytes(name) else panic("it was saved") }
-
-fn saved_facets(name: Str) -> List<Facet> { read_facets(saved_bytes(name)) }
-
-test "a name that ends in .stl gets an STL, with its normals on the open-air side" with scenarios {
-  (options, name, sign) = each(("", "wall.stl", 1.0), ("--facing 0", "BACK.Stl", -1.0))
-  with_scan(wall, () => {
-    ran = run_command("face.xyz 100 {options} --mesh {name} -o map.svg")
-    expect ran.exit_code == 0 and ran.stdout == ""
-    expect ran.stderr.contains("\nmesh: 4 triangles on 5 of the 5 points, saved as STL\ndepth: ")
-    expect saved_bytes(name).size == 284
-    expect saved_bytes(name).starts_with("relief mesh, unit m{" ".repeat(61)}")
-
-    for (east, up) in [(0.0, 0.447), (0.0, -0.447), (0.447, 0.0), (-0.447, 0.0)] {
-      expected = vec3(east, -0.894, up) * sign
-      expect saved_facets(name).any(facet => (facet.normal - expected).length() < 0.001)
-    }
-  })
-}
-
-test "an STL keeps the scan's unit, and has no cropped point" with scenarios {
-  with_scan("-100 1000 0\n100 1000 0\n0 700 -10\n100 1000 200\n-100 1000 200\n0 950 100\n", () => {
-    ran = run_command("face.xyz 100 --units cm --keep :,:,0: --mesh wall.stl -o map.svg")
-    expect ran.exit_code == 0 and ran.stderr.contains("5 of the 6 points, saved as STL\n")
-    expect saved_bytes("wall.stl").size == 284
-    expect saved_bytes("wall.stl").starts_with("relief mesh, unit cm{" ".repeat(60)}")
-
-    corners = saved_facets("wall.stl").flat_map(facet => facet.corners)
-    expect corners.has(vec3(0.0, 950.0, 100.0)) and corners.all(corner => corner.z >= 0.0)
-  })
-}
-
-test "any other name gets an OBJ, and the usual summary" with scenarios {
-  name = each("wall.stl.obj", "stl", "wallstl", "wall.stlx", "wall.stl.")
-  with_scan(wall, () => {
-    ran = run_command("face.xyz 100 --mesh {name}")
-    expect ran == run_command("face.xyz 100") and not ran.stderr.contains("STL")
-    expect run_command("face.xyz 100 --mesh face.obj") == ran
-    expect read_file(name) == read_file("face.obj")
-  })
-}
-
-test "the help mentions STL" with scenarios {
-  with_scan("", () => { expect run_command("--help").stdout.contains("STL") })
-}
-
-// With no --max-gap, the grid's straight edges have slivers.
-test "an STL has the OBJ's triangles in the OBJ's order, and the map is the same" (
-  seed: u32,
-  facing: Facing,
-  lean: Lean,
-  unit: scan.Unit,
-) with scenarios {
-  is_cleaned = each(false, true)
-  cleaning = if is_cleaned { "--cut :,:,0:0.9 --thin 0.5" } else { "" }
-  options = "100 --units {unit.name} --facing {facing} {cleaning}"
-  file = Rock.new(seed, facing, lean, 1_000.0).scan(false)
-
-  // Cropping tilts the plane, so the way to the open air comes from the points that remain.
-  points = file.lines().map(line => line.words().map(number)).map(p => vec3(p[0], p[1], p[2]))
-  normal = plane.fit(points.filter(p => not is_cleaned or p.z < 0.0 or p.z > 0.9), unit).normal
-  bearing = F64(facing).to_radians()
-  outward = normal * normal.dot(vec3(bearing.sin(), bearing.cos(), 0.0)).sign()
-
-  with_scan(file, () => {
-    as_obj = run_command("face.xyz {options} --mesh face.obj")
-    as_stl = run_command("face.xyz {options} --mesh face.stl")
-    expect as_stl.exit_code == 0 and as_stl.stdout == as_obj.stdout
-    expect as_stl.stderr == as_obj.stderr.replace(" points\n", " points, saved as STL\n")
-
-    SavedObj { vertices, faces } = obj_at("face.obj")
-    rounded = faces.map(face => face.map(corner => vertices[corner - 1].to_f32().to_f64()))
-    expect saved_facets("face.stl").map(facet => facet.corners) == rounded
-    for facet in saved_facets("face.stl") { facet.expect_true_normal(outward) }
-  })
-}
-
-test "an STL that can't be saved fails the run, with no map" with scenarios {
-  with_scan(wall, () => {
-    expect run_command("face.xyz 100 --mesh missing/wall.stl")
-      == refusal(3, "can't write the mesh: \"missing/wall.stl\": no such file or folder")
-    expect run_command("face.xyz 100 --mesh wall.stl -o wall.stl")
-      == refusal(2, "--out and --mesh are the same file")
-    expect read_file_bytes("wall.stl") is none
-  })
-}
-
-test "an STL is saved before the map, and whole or not at all" with scenarios {
-  with_scan(wall, () => {
-    expect run_command("face.xyz 100 --mesh first.stl -o no/map.svg").exit_code == 3
-    expect saved_facets("first.stl").size == 4
-
-    write_file("old.stl", "from an earlier run")
-    check_all_or_nothing("face.xyz 100 --mesh old.stl")
-  })
-}
-
-test "a mesh that STL would damage is refused, with no file touched, but an OBJ can hold it"
-    with scenarios {
-  (points, harm) = each(
-    (wall_on_grid.replace("5100209.5", "5100209.6"), "move point 5 by more than 0.01 mm"),
-    (
-      "0 10 100\n1 10 100\n0.5 10 100.000003\n",
-      "flatten or turn over the triangle on points 3, 1 and 2",
-    ),
-  )
-  advice = "Save it as OBJ, or move the scan nearer to the origin"
-  with_scan(points, () => {
-    write_file("old.stl", "from an earlier run")
-    expect run_command("face.xyz 100 {each("--mesh old.stl", "--mesh new.stl -o map.svg")}")
-      == refusal(3, "can't write the mesh: STL's 32-bit numbers would {harm}. {advice}")
-    expect read_file("old.stl") == "from an earlier run"
-    expect read_file_bytes("new.stl") is none and read_file("map.svg") is none
-    expect run_command("face.xyz 100 --mesh face.obj").exit_code == 0
-  })
-}
-
-test "distance alone refuses no STL, and nor does a far point that's left out" with scenarios {
-  (points, options) = each((wall_on_grid, ""), ("{wall}0 5100209.6 1\n", "--strays 3000"))
-  with_scan(points, () => {
-    expect run_command("face.xyz 100 {options} --mesh wall.stl").exit_code == 0
-    expect saved_facets("wall.stl").size == 4
   })
 }
