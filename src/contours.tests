@@ -105,7 +105,7 @@ test "contours run where the rock is at their depth, and all the way" (
   expect_true_contours(surface, each(1, 3))
 }
 
-test "so do contours on a mesh with holes, islands and triangles that touch at a corner" {
+test "contours are true on a mesh with holes, islands and triangles that touch at a corner" {
   var rng = random.new(each(0..20))
   spots =
     List.filled_by(70, _ => Spot { x: rng.below(12), y: rng.below(12), depth: rng.between(-4, 4) })

@@ -72,7 +72,7 @@ test "lattice spots get a Delaunay triangulation, at any scale" (
   expect_delaunay(spots, triangulate_all(scaled(spots, each(1, 300_000_000, 80_000_000_000_000))))
 }
 
-test "so do a hundred scattered spots" {
+test "a hundred scattered spots get a Delaunay triangulation" {
   var rng = random.new(each(0..10))
   spots = List.filled_by(100, _ => Spot { x: rng.below(1_000), y: rng.below(1_000) })
   expect_delaunay(spots, triangulate_all(spots))

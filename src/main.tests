@@ -83,7 +83,7 @@ test "a map of 1,001 levels is refused" with scenarios {
   expect_refusal(wall, "0.5", too_many_levels("1,001"))
 }
 
-test "so is a map with more levels than memory could hold" with scenarios {
+test "a map with more levels than memory could hold is refused" with scenarios {
   range = "-10000 30000 0\n10000 30000 0\n10000 30000 20000\n-10000 30000 20000\n0 25000 10000\n"
   expect_refusal(range, "0.001", too_many_levels("5,000,000,001"))
 }

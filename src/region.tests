@@ -8,7 +8,7 @@ test "a box is three ranges, whose ends may be empty" {
   expect "{box("+1e2:100.0,:-.5,:")}" == "100:100,:-0.5,:"
 }
 
-test "any other form is refused, in any of the three places" {
+test "a box is refused if any of its three ranges is malformed" {
   bad = each(
     "",
     "1",

@@ -257,7 +257,7 @@ test "a damaged first point isn't taken for a header" {
   expect read_text(line) fails BadLine { number: 1, problem: :not_a_point }
 }
 
-test "nor is a first point that the scanner couldn't measure" {
+test "a first point that the scanner couldn't measure isn't taken for a header" {
   line = each("nan nan nan", "NaN,NaN,NaN", "inf inf inf", "nan", "\tnan\tnan")
   expect read_text("{line}\n1 2 3") fails BadLine { number: 1, .. }
 }

@@ -79,7 +79,7 @@ test "a triangle that would be flattened is refused, unless it's a sliver" {
 }
 
 // The first side's ends round apart, which lifts it above the third corner.
-test "and so is one that would be turned over" {
+test "a triangle that would be turned over is refused, unless it's a sliver" {
   base = "0 0 99999.997\n1000 0 100000.004\n"
   expect round_scan("{base}400 0 100000.003") fails Damage.spoiled_triangle(_)
   expect round_scan("{base}400 0 100000.001").size == 3

@@ -1,7 +1,8 @@
 import random
 import vectors { vec3 }
 
-// The ticket's rule, with every pair compared, and none of the program's geometry.
+// A place is a stray if fewer than four other places are within the radius. This plain version
+// compares every pair, and uses none of the program's geometry.
 fn plain_strays(places: [Place], radius: Int) -> Set<Place> {
   distinct = Set.of(places).keys()
   Set.of(distinct.filter(a => {
@@ -28,7 +29,7 @@ test "the strays on a lattice are those of the plain rule, at any scale" (
 
 fn scaled(place: Place, scale: Int) -> Place { (place.0 * scale, place.1 * scale, place.2 * scale) }
 
-test "so are those in a cloud where some are strays and some aren't" {
+test "the strays in a cloud, where only some are strays, are those of the plain rule" {
   var rng = random.new(each(0..4))
   radius = each(1, 2, 3, 4, 5, 8, 13, 100, 1_001)
   reach = 3 * radius

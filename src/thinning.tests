@@ -1,5 +1,5 @@
-// The ticket's rule, with no sort and no division: a spot is kept if half of its square's spots,
-// rounded down, come before it.
+// A spot is kept if half of its square's spots, rounded down, come before it by depth, or at the
+// same depth in the file. This plain version has no sort and no division.
 fn is_middle(spots: [Spot], at: Int, side: Int) -> Bool {
   spot = spots[at]
   (left, bottom) = (edge_before(spot.x, side), edge_before(spot.y, side))

@@ -71,7 +71,8 @@ test "the map says how many points were kept, just when cleaning was asked for" 
 
 // The captions of the scale bar and the key are the lowest things on the page. Type of 13 pixels
 // reaches no more than 13 above its baseline, and 4 below it.
-test "that note is on the page and below all else, on a map of any shape" with scenarios {
+test "the note about cleaning is on the page and below all else, on a map of any shape"
+    with scenarios {
   with_scan(each(wall, tall_wall, "-90 10 0\n90 10 0\n0 10 0.1\n"), () => {
     map = run_command("face.xyz 100 --keep :,:,:").stdout.replace("'", "\"")
     note = after(map, `id="cleaned"`)
@@ -93,7 +94,8 @@ fn too_little_left(reason: Str, left: Str, box: Str) -> CommandResult {
 
 const too_few = "a plane needs at least three points"
 
-test "if too little is left, the refusal says how much, and where the points are" with scenarios {
+test "if cleaning leaves too little, the refusal says how much, and where the points are"
+    with scenarios {
   (options, reason, left) = each(
     ("--keep -1:1,9:11,0:2", too_few, 0),
     ("--cut :,:,901:", too_few, 2),
@@ -107,7 +109,8 @@ test "if too little is left, the refusal says how much, and where the points are
   expect_refusal(wall_on_grid, "100 {options}", too_little_left(reason, "{left} of 5 points", box))
 }
 
-test "so it does if what's left is on one line, or the file had no points" with scenarios {
+test "a refusal says where the points are if those left are on one line, or there were none"
+    with scenarios {
   on_line = "the points are all on one line, so no plane fits them best"
   (points, expected) = each(
     ("{wall}0 10 0\n", too_little_left(on_line, "3 of 6 points", "-1:1,9.5:10,0:2")),
@@ -116,7 +119,7 @@ test "so it does if what's left is on one line, or the file had no points" with 
   expect_refusal(points, "100 --keep :,:,:0", expected)
 }
 
-test "the box in that refusal keeps the whole file when it's given back" with scenarios {
+test "the box that a refusal gives keeps the whole file when it's passed to --keep" with scenarios {
   with_scan("-1e-7 10.123456789012345 -0\n1 10 1e-300\n0.3 9.87654321987 2.000000001\n", () => {
     box = after(run_command("face.xyz 100 --cut :,:,:").stderr, "--keep ")
     expect run_command("face.xyz 100 --keep {box.trim()}").stderr.contains("clean: 0 cropped")
@@ -138,8 +141,7 @@ test "missed returns are strays, however many there are, and each is counted" wi
 // Its diagonals are exactly 500 mm, though not as floats, and each corner needs its opposite.
 const slab = "0.1 10 0.7\n0.4 10 0.7\n0.4 10 1.1\n0.1 10 1.1\n0.25 9.95 0.9\n"
 
-test "exactly the distance away is within it, and a cropped point is nobody's neighbour"
-    with scenarios {
+test "a neighbour may be exactly the distance of --strays away, but not cropped" with scenarios {
   with_scan(slab, () => {
     ran = run_command("face.xyz 10 --strays 500 -o map.svg")
     expect ran.exit_code == 0 and ran.stderr.contains("0 stray") and ran.stderr.contains("+40 mm")
@@ -152,7 +154,7 @@ test "exactly the distance away is within it, and a cropped point is nobody's ne
   })
 }
 
-test "the distance is in millimetres, whatever the file's unit" with scenarios {
+test "the distance of --strays is in millimetres, whatever the file's unit" with scenarios {
   with_scan(slab, () => {
     expect run_command("face.xyz 10 --units ft --strays 152.4").exit_code == 0
     expect run_command("face.xyz 10 --units ft --strays 152.399").exit_code == 1
@@ -160,7 +162,7 @@ test "the distance is in millimetres, whatever the file's unit" with scenarios {
 }
 
 // With the far point, the origin would be within the rock's relief, so the side would be a guess.
-test "the open side comes from the points that remain" with scenarios {
+test "the open side comes from the points that remain after cleaning" with scenarios {
   with_scan("{wall}0 90 1\n", () => {
     ran = run_command("face.xyz 100 {each("--strays 3000", "--cut :,11:,:")}")
     expect ran.stderr.contains("faces 180.0° (S)\n{origin_warning}")
@@ -186,7 +188,7 @@ test "thinning keeps each square's middle point, and doesn't fit the plane again
 }
 
 // The mean is the fifth point. The square above it and to its right has points 5, 6, 8 and 9.
-test "the squares have a corner at the mean, and own their left and bottom edges as mapped"
+test "--thin's squares have a corner at the mean, and own their left and bottom edges as mapped"
     with scenarios {
   (facing, kept) = each((180, [1, 3, 7, 8]), (0, [2, 3, 7, 9]))
   lines = List.filled_by(9, i => "{100.3 + F64(i % 3)} 10 {7.7 + F64(i / 3)}\n")
@@ -196,7 +198,7 @@ test "the squares have a corner at the mean, and own their left and bottom edges
   })
 }
 
-test "the limit on levels goes by what's mapped, and --max-gap applies afterwards" with scenarios {
+test "the limit on levels and --max-gap both apply after thinning" with scenarios {
   with_scan(rough_wall, () => {
     expect run_command("face.xyz 0.3") == too_many_levels("1,167")
     expect run_command("face.xyz 0.3 --thin 1000").stderr.ends_with("with 900 levels\n")
@@ -219,7 +221,7 @@ test "thinning may leave no triangle, or be given no plane" with scenarios {
   expect_refusal(points, "100 --thin 9000", expected)
 }
 
-test "both distances refuse the numbers that --max-gap does" with scenarios {
+test "--strays and --thin refuse the numbers that --max-gap does" with scenarios {
   option = each("--strays", "--thin")
   distance = each("0", "-5", "0.0001", "ten", "nan", "9223372036854776")
   with_scan(wall, () => {
@@ -230,7 +232,7 @@ test "both distances refuse the numbers that --max-gap does" with scenarios {
 }
 
 // The wall's points are all more than a metre apart.
-test "and they take the ones that it takes, from the least to the greatest" with scenarios {
+test "--strays and --thin take any distance from the least to the greatest" with scenarios {
   (distance, strays_exit_code) = each(("0.001", 1), ("1e3", 1), ("9223372036854775.807", 0))
   with_scan(wall, () => {
     expect run_command("face.xyz 100 --strays {distance}").exit_code == strays_exit_code

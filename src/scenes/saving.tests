@@ -40,7 +40,7 @@ test "the scan is never overwritten" with scenarios {
   })
 }
 
-test "nor is it overwritten through a hard or a symbolic link" with scenarios {
+test "the scan isn't overwritten through a hard or a symbolic link" with scenarios {
   (option, is_hard) = (each("--out", "--mesh"), each(true, false))
   with_scan(pyramid, () => {
     main_host().run_function(() => {

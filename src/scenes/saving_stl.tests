@@ -43,7 +43,7 @@ test "an STL keeps the scan's unit, and has no cropped point" with scenarios {
   })
 }
 
-test "any other name gets an OBJ, and the usual summary" with scenarios {
+test "a name that doesn't end in .stl gets an OBJ, and the usual summary" with scenarios {
   name = each("wall.stl.obj", "stl", "wallstl", "wall.stlx", "wall.stl.")
   with_scan(wall, () => {
     ran = run_command("face.xyz 100 --mesh {name}")
