@@ -1,25 +1,14 @@
 #!/usr/bin/env python3
 """Cleans README.md's raw scan with the built program, and times the cleaning of two million points."""
 import math
-import os
 import pathlib
 import re
 import subprocess
 import sys
 
+from timing import timed_run
+
 EXAMPLES = pathlib.Path(__file__).resolve().parent.parent / "examples"
-
-
-def children_time():
-    return os.times().children_user + os.times().children_system
-
-
-def run(arguments):
-    """Returns the summary, and the processor's time, which a busy machine changes less than the clock's."""
-    before = children_time()
-    command = [os.environ["PROGRAM"], *arguments.split(), "-o", "map.svg"]
-    ran = subprocess.run(command, check=True, capture_output=True, text=True, timeout=60)
-    return ran.stderr, children_time() - before
 
 
 def numbers(pattern, text):
@@ -31,7 +20,7 @@ def check_raw_example():
     raw = subprocess.check_output([sys.executable, EXAMPLES / "raw.py"], input=crag)
     pathlib.Path("raw.xyz").write_bytes(raw)
     cleaning = "--keep :,:,-1.4: --cut -14:-12,15:17,:0 --strays 120 --thin 150"
-    summary, _ = run(f"raw.xyz 50 {cleaning} --max-gap 600 --mesh raw.obj")
+    summary, _ = timed_run(f"raw.xyz 50 {cleaning} --max-gap 600 --mesh raw.obj")
 
     # The plane and the levels are the clean crag's, as test/large.py has them.
     strike, dip = numbers(r"strike ([\d.]+)°, dip ([\d.]+)° SE", summary)
@@ -53,12 +42,12 @@ def check_raw_example():
 def check_time(name, lines, distances):
     with open(name, "w") as scan:
         scan.writelines(lines)
-    _, plain = run(f"{name} 10000")
+    _, plain = timed_run(f"{name} 10000")
     for strays, thin in distances:
         arguments = f"{name} 10000 --cut 99:,:,: --strays {strays} --thin {thin}"
-        _, cleaned = run(arguments)
+        _, cleaned = timed_run(arguments)
         if cleaned > 3 * plain:  # The machine's load may have changed, so both are timed again.
-            (_, plain), (_, cleaned) = run(f"{name} 10000"), run(arguments)
+            (_, plain), (_, cleaned) = timed_run(f"{name} 10000"), timed_run(arguments)
         assert cleaned <= 3 * plain, f"{name} took {cleaned} s for {plain} s, at {strays} and {thin} mm"
 
 
