@@ -64,6 +64,14 @@ test "the summary gives the plane, the mesh and the depths" with scenarios {
   })
 }
 
+test "the summary says how far a roof overhangs" with scenarios {
+  with_scan("-1;10;0\n1;10;0\n1;9;1\n-1;9;1\n", () => {
+    ran = run_command("face.xyz 100 --facing 180 -o map.svg")
+    expect ran.exit_code == 0 and ran.stdout == ""
+    expect ran.stderr.contains("dip 45.0° N; it faces 180.0° (S) and overhangs by 45.0°\n")
+  })
+}
+
 test "points that have no plane are refused" with scenarios {
   (points, message) = each(
     ("", "a plane needs at least three points"),
@@ -103,6 +111,14 @@ test "--max-gap leaves out a stray point, and may leave nothing" with scenarios 
       .contains("4 triangles on 5 of the 6 points")
     expect run_command("face.xyz 100 --max-gap 1900")
       == refusal(1, "the points make no triangle whose sides are within --max-gap")
+  })
+}
+
+test "points that --max-gap leaves no triangle, above and below, aren't vertices" with scenarios {
+  with_scan("{wall}0 9.9 9\n0 9.9 -7\n", () => {
+    ran = run_command("face.xyz 100 --facing 180 --max-gap 2500 -o map.svg")
+    expect ran.exit_code == 0 and ran.stdout == ""
+    expect ran.stderr.contains("4 triangles on 5 of the 7 points")
   })
 }
 

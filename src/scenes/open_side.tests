@@ -1,7 +1,7 @@
 // How the command admits that it assumed which side of the face is the open air.
 import server/scenarios { read_file, run_command }
 import ../made_up_rock { Facing, Lean, Rock }
-import ../main { origin_warning, refusal, with_scan }
+import ../main { expect_refusal, origin_warning, refusal, wall, with_scan }
 import ../printed_map { number }
 
 test "a guess at the outside is admitted, and --facing settles it" with scenarios {
@@ -18,6 +18,20 @@ test "a guess at the outside is admitted, and --facing settles it" with scenario
       == refusal(2, "--facing points along the face, and not out of it")
     expect run_command("face.xyz 100 --facing {each("361", "-1", "nan")}").exit_code == 2
   })
+}
+
+test "the side of a wall on a map grid is guessed" with scenarios {
+  corners = "499999 5000010 0\n500001 5000010 0\n500001 5000010 2\n499999 5000010 2\n"
+  with_scan("{corners}500000 5000009.5 1\n", () => {
+    ran = run_command("face.xyz 100 -o map.svg")
+    expect ran.exit_code == 0 and ran.stdout == ""
+    expect ran.stderr.contains("(S)\nwarning: which side is open air is a guess")
+  })
+}
+
+test "a --facing that's within 5 degrees of the face's line is refused" with scenarios {
+  message = "--facing points along the face, and not out of it"
+  expect_refusal(wall, "100 --facing 94", refusal(2, message))
 }
 
 // This wall faces north, and the origin of its site grid is inside the hill.

@@ -60,6 +60,14 @@ test "between tabs, a number may be padded, and further columns may hold anythin
   )
 }
 
+test "three tabs before a color are empty coordinates in a tab-separated file" with scenarios {
+  expect_refusal("\t\t\t9,8,7\n{wall.replace(" ", "\t")}", "100", not_a_point(1))
+}
+
+test "three tabs before a point only indent it in a comma-separated file" with scenarios {
+  expect_wall("-1,10,0\n1,10,0\n1,10,2\n-1,10,2\n\t\t\t0,9.5,1\n", "--facing 180")
+}
+
 test "a carriage return alone ends a line, in a whole file or in a part of one" with scenarios {
   expect_wall(
     each("-1 10 0\n1 10 0\r\n1 10 2\n-1 10 2\r# the bulge\r0 9.5 1\r", wall.replace("\n", "\r"))
@@ -111,6 +119,7 @@ test "a header with its columns in another order is refused by its line" with sc
   points = each(
     "north,east,up\n10,-1,0\n10,1,0\n10,1,2\n10,-1,2\n9.5,0,1\n",
     "Point ID,X,Y,Z\n1,-1,10,0\n2,1,10,0\n3,1,10,2\n4,-1,10,2\n5,0,9.5,1\n",
+    "y\tx\tz\tR,G,B\n{wall.replace(" ", "\t").replace("\n", "\t9,8,7\n")}",
   )
   (start, line) = each(("", 1), ("\u{feff}", 1), ("# station 3\n\n", 3))
   message = "line {line}: the header's columns must be east, north and up, in that order"

@@ -128,6 +128,15 @@ test "a mesh that STL would damage is refused, with no file touched, but an OBJ 
   })
 }
 
+test "an STL of a wall on a map grid isn't created, even with --facing" with scenarios {
+  corners = "499999 5000010 0\n500001 5000010 0\n500001 5000010 2\n499999 5000010 2\n"
+  with_scan("{corners}500000 5000009.7 1\n", () => {
+    ran = run_command("face.xyz 100 --facing 180 --mesh rock.stl")
+    expect ran.exit_code == 3 and ran.stdout == "" and ran.stderr.contains("STL's 32-bit numbers")
+    expect read_file_bytes("rock.stl") is none
+  })
+}
+
 test "distance alone refuses no STL, and nor does a far point that's left out" with scenarios {
   (points, options) = each((wall_on_grid, ""), ("{wall}0 5100209.6 1\n", "--strays 3000"))
   with_scan(points, () => {
