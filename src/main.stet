@@ -8,6 +8,7 @@ import ./frame { Frame }
 import ./levels { depth_text }
 import ./lines
 import ./mesh { Mesh, uses_only }
+import ./mesh_file
 import ./obj
 import ./orientation { Face }
 import ./plane
@@ -218,7 +219,7 @@ fn save_mesh(path: Path, format: MeshFormat, mesh: Mesh, frame: Frame, scanned: 
   // The file gets the mesh's own triangles, and the vertices that were turned back and checked.
   claim before obj.write(written, triangles, _, _) {
     triangles == mesh.triangles
-      and last obj.turn_back(_, spots, _) returned checked
+      and last mesh_file.turn_back(_, spots, _) returned checked
       and spots == mesh.spots
       and identical(written, checked)
   }
@@ -226,7 +227,7 @@ fn save_mesh(path: Path, format: MeshFormat, mesh: Mesh, frame: Frame, scanned: 
   // An STL gets that same mesh, and those same vertices once their rounding has been accepted.
   claim before stl.write(written, saved, _, _, _) {
     identical(saved, mesh)
-      and last obj.turn_back(_, spots, _) returned checked
+      and last mesh_file.turn_back(_, spots, _) returned checked
       and spots == mesh.spots
       and last stl.round(given, judged, _, source) returned accepted
       and identical(given, checked)
@@ -238,7 +239,7 @@ fn save_mesh(path: Path, format: MeshFormat, mesh: Mesh, frame: Frame, scanned: 
   // An STL that's refused fails the save before the file is touched.
   claim if stl.round failed { fails and io.save_or_print never called }
 
-  vertices = obj.turn_back(frame, mesh.spots, scanned)
+  vertices = mesh_file.turn_back(frame, mesh.spots, scanned)
   {
     match format {
       :obj => io.save_or_print(path, add => obj.write(vertices, mesh.triangles, scanned.unit, add))

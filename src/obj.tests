@@ -1,9 +1,11 @@
 import random
-import vectors { vec3 }
 import extra/space/shapes
 import ./every_spot { triangulate_all }
+import ./frame { Frame }
+import ./mesh_file { turn_back }
 import ./plane
 import ./saved_obj { SavedObj, read_obj }
+import ./scan { Scan }
 
 // The distances are measured on the file's text, as someone who checks it would.
 test "each scanned point lies on its triangles as they're written" (seed: u32, unit: Unit) {
@@ -30,11 +32,4 @@ test "each scanned point lies on its triangles as they're written" (seed: u32, u
   }
 
   expect vertices.size == 12 and faces.size >= 10
-}
-
-test "the tolerance is 0.01 mm in any unit" {
-  expect is_within_tolerance(vec3(0.0, 0.000009, 0.0), Point.zero(), :m)
-  expect not is_within_tolerance(vec3(0.0, 0.000008, 0.000008), Point.zero(), :m)
-  expect is_within_tolerance(vec3(0.009, 0.0, 0.0), Point.zero(), :mm)
-  expect not is_within_tolerance(vec3(0.011, 0.0, 0.0), Point.zero(), :mm)
 }

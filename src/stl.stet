@@ -3,7 +3,7 @@ import vectors { Vec3, vec3 }
 import ./frame { Frame }
 import ./grid { Spot, distance_squared, turn }
 import ./mesh { Mesh, Triangle }
-import ./obj { is_within_tolerance, tolerance_mm }
+import ./mesh_file { is_within_tolerance, tolerance_mm }
 import ./scan { Point, Scan, Unit }
 
 pub type Corner = Vec3<F32>

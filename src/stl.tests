@@ -1,5 +1,6 @@
 import ./every_spot { triangulate_all }
 import ./mesh { Triangle }
+import ./mesh_file
 import ./plane { Plane }
 import ./saved_stl { read_facets }
 
@@ -53,7 +54,7 @@ fn round_scan(lines: Str, max_gap: Int? = none) -> List<Corner> {
   for line in lines.lines() { scanned.add_line(line) }
   frame = south_wall()
   mesh = triangulate_all(scanned.points.map(point => frame.flatten(point)), max_gap).mesh
-  round(obj.turn_back(frame, mesh.spots, scanned), mesh, frame, scanned)
+  round(mesh_file.turn_back(frame, mesh.spots, scanned), mesh, frame, scanned)
 }
 
 // From 262,144 mm, floats are 1/32 mm apart.
