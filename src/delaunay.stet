@@ -2,7 +2,7 @@
 // spot at a time, and flips sides until no triangle's circle has a spot inside it.
 import splitmix
 import ./grid { Spot, is_in_circle, turn }
-import ./mesh { Draft, Mesh, Triangle, is_kept, uses_only }
+import ./mesh { Draft, Mesh, Triangle, belongs_in_mesh, uses_only }
 
 // A side that has a triangle only on its left.
 pub data Edge { from: Int, to: Int }
@@ -26,8 +26,9 @@ pub fn triangulate(take spots: List<Spot>, chosen: [Int], max_gap: Int? = none) 
     builder.insert(spot, recent)
   }
 
-  kept = builder.draft.triangles.map(triangle => is_kept(builder.draft.spots, triangle, max_gap))
-  (rim, left_out) = (builder.rim(kept), builder.left_out(kept))
+  in_mesh =
+    builder.draft.triangles.map(triangle => belongs_in_mesh(builder.draft.spots, triangle, max_gap))
+  (rim, left_out) = (builder.rim(in_mesh), builder.left_out(in_mesh))
   Surface { mesh: builder.draft.finish(max_gap), rim, left_out }
 }
 
@@ -117,10 +118,10 @@ fn Builder.join(edit self, side: Int, twin: Int) {
   if twin != no_twin { @twins[twin] = side }
 }
 
-fn Builder.rim(self, kept: [Bool]) -> List<Edge> {
+fn Builder.rim(self, in_mesh: [Bool]) -> List<Edge> {
   var rim = List<Edge>()
   for side, twin in @twins {
-    if kept[side / 3] and not kept[twin / 3] {
+    if in_mesh[side / 3] and not in_mesh[twin / 3] {
       triangle = @draft.triangles[side / 3].from_side(side % 3)
       rim.push(Edge { from: triangle.a, to: triangle.b })
     }
@@ -129,10 +130,10 @@ fn Builder.rim(self, kept: [Bool]) -> List<Edge> {
   rim
 }
 
-fn Builder.left_out(self, kept: [Bool]) -> List<Triangle> {
+fn Builder.left_out(self, in_mesh: [Bool]) -> List<Triangle> {
   var triangles = List<Triangle>()
   for at, triangle in @draft.triangles {
-    if not kept[at] and not triangle.is_on_scaffold() { triangles.push(triangle) }
+    if not in_mesh[at] and not triangle.is_on_scaffold() { triangles.push(triangle) }
   }
 
   triangles

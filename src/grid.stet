@@ -20,8 +20,12 @@ pub fn turn(a: Spot, b: Spot, c: Spot) -> i128 {
   i128(b.x - a.x) * (c.y - a.y) - i128(b.y - a.y) * (c.x - a.x)
 }
 
-pub fn distance_squared(a: Spot, b: Spot) -> i128 {
+fn distance_squared(a: Spot, b: Spot) -> i128 {
   i128(b.x - a.x) * (b.x - a.x) + i128(b.y - a.y) * (b.y - a.y)
+}
+
+pub fn longest_side_squared(a: Spot, b: Spot, c: Spot) -> i128 {
+  max(distance_squared(a, b), max(distance_squared(b, c), distance_squared(c, a)))
 }
 
 // Whether `d` is strictly inside the circle through `a`, `b` and `c`, which run counterclockwise.

@@ -3,7 +3,7 @@
 // overlap, whichever splits and flips the caller chooses.
 part proofs/mesh
 
-import ./grid { Micrometres, Spot, distance_squared, turn }
+import ./grid { Micrometres, Spot, longest_side_squared, turn }
 
 // The corners run counterclockwise. They're indexes of spots, or -3 to -1 for the scaffold's.
 pub data Triangle { a: Int, b: Int, c: Int }
@@ -188,7 +188,7 @@ pub fn Draft.finish(take self, max_gap: Int?) -> Mesh {
   claim result.spots == old @spots
   claim every t in result.triangles { (old @triangles).has(t) }
 
-  triangles = @triangles.filter(triangle => is_kept(@spots, triangle, max_gap))
+  triangles = @triangles.filter(triangle => belongs_in_mesh(@spots, triangle, max_gap))
   if triangles.any(t => turn(@spots[t.a], @spots[t.b], @spots[t.c]) == 0) {
     panic("a side that a split lands on is always flipped")
   }
@@ -201,7 +201,12 @@ pub fn Draft.finish(take self, max_gap: Int?) -> Mesh {
     }
   } by {
     if place.per > 0 {
-      fewer_layers(@spots, @triangles, triangle => is_kept(@spots, triangle, max_gap), place)
+      fewer_layers(
+        @spots,
+        @triangles,
+        triangle => belongs_in_mesh(@spots, triangle, max_gap),
+        place,
+      )
       one_layer(@spots, triangles, i, j, place)
     }
   }
@@ -209,13 +214,12 @@ pub fn Draft.finish(take self, max_gap: Int?) -> Mesh {
   Mesh { spots: take @spots, triangles }
 }
 
-pub fn is_kept(spots: [Spot], triangle: Triangle, max_gap: Int?) -> Bool {
+// Whether the triangle is off the scaffold, and within the gap limit.
+pub fn belongs_in_mesh(spots: [Spot], triangle: Triangle, max_gap: Int?) -> Bool {
   if triangle.is_on_scaffold() { return false }
 
   gap = max_gap else return true
-  (a, b, c) = (spots[triangle.a], spots[triangle.b], spots[triangle.c])
-  max(distance_squared(a, b), max(distance_squared(b, c), distance_squared(c, a)))
-    <= i128(gap) * gap
+  longest_side_squared(spots[triangle.a], spots[triangle.b], spots[triangle.c]) <= i128(gap) * gap
 }
 
 test "a split and a flip cut up a triangle" {

@@ -1,7 +1,7 @@
 // Writes the triangles as a binary STL file, whose numbers are 32-bit floats.
 import vectors { Vec3, vec3 }
 import ./frame { Frame }
-import ./grid { Spot, distance_squared, turn }
+import ./grid { Spot, longest_side_squared, turn }
 import ./mesh { Mesh, Triangle }
 import ./mesh_file { is_within_tolerance, tolerance_mm }
 import ./scan { Point, Scan, Unit }
@@ -80,8 +80,7 @@ fn is_spoiled(t: Triangle, corners: [Corner], spots: [Spot], outward: Point) -> 
 const sliver_width = 2.0
 
 fn is_sliver(a: Spot, b: Spot, c: Spot) -> Bool {
-  longest_squared = max(distance_squared(a, b), max(distance_squared(b, c), distance_squared(c, a)))
-  F64(turn(a, b, c)) <= sliver_width * F64(longest_squared).sqrt()
+  F64(turn(a, b, c)) <= sliver_width * F64(longest_side_squared(a, b, c)).sqrt()
 }
 
 // Rounding may have turned a sliver over. Or it may have flattened it, and then only its spots
