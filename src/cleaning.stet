@@ -1,7 +1,7 @@
 // Keeps track of which of a scan's points are mapped, and counts those that are left out.
+import ./coordinates { Point, Unit }
 import ./frame { Frame }
 import ./region { Region }
-import ./scan { Point, Unit }
 import ./strays { place_of }
 import ./thinning
 

@@ -1,10 +1,10 @@
 // Turns points between the scanner's coordinates and the frame in which the fitted plane lies flat.
 import vectors { vec3 }
 import extra/space
+import ./coordinates { Point, Unit }
 import ./grid { Spot, nearest }
 import ./orientation
 import ./plane { Plane }
-import ./scan { Point, Unit }
 
 pub type Frame { to_scanner: space.Pose<F64>, to_flat: space.Pose<F64>, unit: Unit }
 

@@ -1,6 +1,6 @@
 // Checks the names in a point file's header against the order and the unit in which its columns are
 // read.
-import ./scan { Unit }
+import ./coordinates { Unit }
 
 // `bare` is the line in lower case, without its quotes and brackets.
 pub type Header { bare: Text, units: List<NamedUnit> }

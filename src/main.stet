@@ -3,6 +3,7 @@ import cli
 import io
 import system
 import ./cleaning { Selection, is_wanted }
+import ./coordinates { Unit }
 import ./delaunay { Surface }
 import ./frame { Frame }
 import ./levels { depth_text }
@@ -26,7 +27,7 @@ data Options {
   out: cli.File?,                // save the SVG map here, and don't print it
   mesh: cli.File?,               // also save the triangles as OBJ, or as STL if it ends in .stl
   max_gap: Length?,              // leave out triangles with a side longer than this
-  units: scan.Unit = :m,         // the unit of the file's coordinates
+  units: Unit = :m,              // the unit of the file's coordinates
   facing: orientation.Bearing?,  // roughly the bearing that the face looks out toward
   keep: List<Region>,            // map only the points in these boxes, such as -3:4.5,:,0.2:
   cut: List<Region>,             // leave out the points in these boxes
@@ -71,7 +72,7 @@ fn each_line<E>(path: Path, handle: fn([u8]) fails E) {
   splitter.finish(handle)
 }
 
-fn read_scan(path: Path, unit: scan.Unit) -> Scan {
+fn read_scan(path: Path, unit: Unit) -> Scan {
   claim if succeeds { result.points.size >= result.count }
 
   // A cut usually breaks a line, so in a file that's short so far, a bad line waits for the next.

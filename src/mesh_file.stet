@@ -1,8 +1,9 @@
 // What the OBJ and STL files share: vertices that are turned back into the scan's own coordinates,
 // and the tolerance that they're held to.
+import ./coordinates { Point, Unit }
 import ./frame { Frame }
 import ./grid { Spot }
-import ./scan { Point, Scan, Unit }
+import ./scan { Scan }
 
 pub const tolerance_mm = 0.01
 

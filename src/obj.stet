@@ -1,7 +1,7 @@
 // Writes the triangles as a Wavefront OBJ file.
+import ./coordinates { Point, Unit }
 import ./mesh { Triangle }
 import ./mesh_file { places, tolerance_mm }
-import ./scan { Point, Unit }
 
 pub fn write<E>(vertices: [Point], triangles: [Triangle], unit: Unit, add: fn([u8]) fails E) {
   add("# Vertex n is the scan's point n, within {tolerance_mm} mm. The unit is {unit.name}.\n")

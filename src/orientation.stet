@@ -1,7 +1,7 @@
 // Decides which side of a plane is the open air, and works out the plane's strike and dip.
 // Bearings are clockwise from north, which is the y axis.
+import ./coordinates { Point, Unit }
 import ./plane { Plane }
-import ./scan { Point, Unit }
 
 pub type Bearing = F64 where 0.0 <= it <= 360.0, "must be a bearing from 0 to 360"
 

@@ -2,7 +2,7 @@
 // fit of height against position, that works at any dip.
 import vectors { vec3 }
 import extra/space
-import ./scan { Point, Unit }
+import ./coordinates { Point, Unit }
 
 type Matrix = space.Mat3<F64>
 

@@ -1,6 +1,6 @@
 // The boxes that crop a scan. They're in the file's coordinates and unit.
 import extra/space
-import ./scan { Point }
+import ./coordinates { Point }
 
 // Both ends are included, and an end that's none has no limit.
 pub data Range { low: F64? = none, high: F64? = none }

@@ -1,6 +1,6 @@
 // Reads an OBJ file back, for tests.
 import vectors { vec3 }
-import ./scan { Point }
+import ./coordinates { Point }
 
 // Each face has the numbers of its three vertices, which count from 1, as they do in the file.
 pub data SavedObj { vertices: List<Point>, faces: List<List<Int>> }

@@ -1,6 +1,6 @@
 // Reads a binary STL file back, for tests.
 import vectors { vec3 }
-import ./scan { Point }
+import ./coordinates { Point }
 
 pub data Facet { normal: Point, corners: List<Point> }
 

@@ -1,15 +1,7 @@
 // Reads a point file, which has east, north and up on each line.
 import vectors
+import ./coordinates { Point, Unit }
 import ./header { Header }
-
-pub type Point = vectors.Vec3<F64>
-
-pub table Unit | micrometres: F64 {
-  m            | 1_000_000.0
-  cm           | 10_000.0
-  mm           | 1_000.0
-  ft           | 304_800.0
-}
 
 // The largest coordinate, in micrometres. It's 100,000 km, which covers every map grid. Much beyond
 // it, an F64 can no longer hold a position to the micrometre.

@@ -1,10 +1,11 @@
 // Writes the triangles as a binary STL file, whose numbers are 32-bit floats.
 import vectors { Vec3, vec3 }
+import ./coordinates { Point, Unit }
 import ./frame { Frame }
 import ./grid { Spot, longest_side_squared, turn }
 import ./mesh { Mesh, Triangle }
 import ./mesh_file { is_within_tolerance, tolerance_mm }
-import ./scan { Point, Scan, Unit }
+import ./scan { Scan }
 
 pub type Corner = Vec3<F32>
 

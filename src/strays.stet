@@ -1,8 +1,8 @@
 // Finds the places that have too few others near them. Space is cut into cubic cells, which are so
 // small that a crowded cell needs no search. That keeps the work in proportion to the number of
 // places, whatever the radius.
+import ./coordinates { Point, Unit }
 import ./grid { Micrometres, nearest }
-import ./scan { Point, Unit }
 
 // East, north and up.
 pub type Place = (Micrometres, Micrometres, Micrometres)

@@ -3,13 +3,13 @@ import vectors { vec3 }
 import server/scenarios {
   check_all_or_nothing, read_file, read_file_bytes, run_command, write_file,
 }
+import ../coordinates { Unit }
 import ../made_up_rock { Facing, Lean, Rock }
 import ../main { obj_at, refusal, wall, wall_on_grid, with_scan }
 import ../plane
 import ../printed_map { number }
 import ../saved_obj { SavedObj }
 import ../saved_stl { Facet, read_facets }
-import ../scan
 
 fn saved_bytes(name: Str) -> List<u8> { read_file_bytes(name) else panic("it was saved") }
 
@@ -62,7 +62,7 @@ test "an STL has the OBJ's triangles in the OBJ's order, and the map is the same
   seed: u32,
   facing: Facing,
   lean: Lean,
-  unit: scan.Unit,
+  unit: Unit,
 ) with scenarios {
   is_cleaned = each(false, true)
   cleaning = if is_cleaned { "--cut :,:,0:0.9 --thin 0.5" } else { "" }
