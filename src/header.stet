@@ -1,5 +1,6 @@
 // Checks the names in a point file's header against the order and the unit in which its columns are
 // read.
+import ./columns { separator_of_names, split_names }
 import ./coordinates { Unit }
 
 // `bare` is the line in lower case, without its quotes and brackets.
@@ -68,23 +69,6 @@ pub fn Header.other_unit(self, in_use: Unit) -> Unit? {
   none
 }
 
-const commas_and_semicolons = ascii_set(",;")
-
-// Whether a tab comes between two names before any comma or semicolon does.
-fn Header.is_tabbed(self) -> Bool {
-  @bare[..@bare.find_in(commas_and_semicolons) else @bare.size].trim().has('\t')
-}
-
-// A name may be empty, as that of a row number often is, and it still takes up a column.
 fn Header.names_before(self, end: Int) -> List<Text> {
-  start = @bare[..end]
-  names = if @is_tabbed() {
-    start.split('\t').list()
-  } else if @bare.find_in(commas_and_semicolons) is not none {
-    start.split_in(commas_and_semicolons).list()
-  } else {
-    start.words().list()
-  }
-
-  names.map(name => copy name.trim())
+  split_names(@bare[..end], separator_of_names(@bare))
 }

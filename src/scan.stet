@@ -1,5 +1,6 @@
 // Reads a point file, which has east, north and up on each line.
 import vectors
+import ./columns { Row, first_fields }
 import ./coordinates { Point, Unit }
 import ./header { Header }
 
@@ -52,10 +53,9 @@ pub fn Scan.add_line(edit self, line: [u8]) {
   content = line.trim()
   if content.is_empty() or content.starts_with("#") or content.starts_with("//") { return }
 
-  separator = separator_of(content)
-  fields = split_fields(line, separator)
-  if separator == :tab { @has_tabbed_line = true }
-  if @points.is_empty() and not @has_header and is_header(line, separator, fields) {
+  row = Row.new(line)
+  if row.separator == :tab { @has_tabbed_line = true }
+  if @points.is_empty() and not @has_header and is_header(row) {
     names = Header.new(line)
     if not names.is_in_order() { fail BadLine { number: @lines_read, problem: :wrong_order } }
     if names.other_unit(@unit) is some(named) {
@@ -63,11 +63,11 @@ pub fn Scan.add_line(edit self, line: [u8]) {
     }
 
     @has_header = true
-    @count = parse_count(fields) else 0
+    @count = parse_count(row.fields) else 0
     return
   }
 
-  point = parse_point(fields) else fail BadLine { number: @lines_read, problem: :not_a_point }
+  point = parse_point(row.fields) else fail BadLine { number: @lines_read, problem: :not_a_point }
   if has_commas_inside(content) {
     fail BadLine { number: @lines_read, problem: :commas_inside }
   }
@@ -77,7 +77,7 @@ pub fn Scan.add_line(edit self, line: [u8]) {
   }
 
   @points.push(point)
-  if separator == :tab or @has_plain_point { return }
+  if row.separator == :tab or @has_plain_point { return }
 
   if not has_empty_cell(line) {
     @has_plain_point = true
@@ -96,50 +96,19 @@ pub fn Scan.finish(self) {
 
 pub fn Scan.is_short(self) -> Bool { u64(@points.size) < @count }
 
-const separators = ascii_set(" \t,;")
-
-type Separator = semicolon | comma | tab | space
-
-// A line has just one kind of separator. A comma or a semicolon has to follow its first word, so
-// "1,5 2,5 3,5", with its decimal commas, is refused and isn't read as 1, 5 and 2.
-fn separator_of(content: [u8]) -> Separator {
-  after_first_word = content[content.find_in(separators) else content.size..].trim_start()
-  match after_first_word.first() {
-    some(';') => :semicolon
-    some(',') => :comma
-    else => if content.has('\t') { :tab } else { :space }
-  }
-}
-
-// Returns the first three columns. Further ones, such as intensity and color, are ignored.
-fn split_fields(line: [u8], separator: Separator) -> List<[u8]> {
-  match separator {
-    :semicolon => first_three(line.split(';'))
-    :comma => first_three(line.split(','))
-    :tab => first_three(line.split('\t'))
-    :space => first_three(line.words())
-  }
-}
-
-fn first_three<I: Iterator>(take parts: I) -> List<I.Item> {
-  var found = List<I.Item>()
-  while found.size < 3 and parts.next() is some(part) { found.push(part) }
-  found
-}
-
 // Whether tabs would split the line into three columns or more, with one of those three empty.
 fn has_empty_cell(line: [u8]) -> Bool {
-  cells = split_fields(line, :tab)
+  cells = first_fields(line, :tab)
   cells.size == 3 and cells.any(cell => cell.trim().is_empty())
 }
 
 // Between tabs, it goes by the first three words too, so that empty columns don't make a header of
 // "\t\t\t255". After those, a name may hold a number, as "Height (NAVD 88)" does.
-fn is_header(line: [u8], separator: Separator, fields: [[u8]]) -> Bool {
-  if separator != :tab { return are_names_or_count(fields) }
+fn is_header(row: Row) -> Bool {
+  if row.separator != :tab { return are_names_or_count(row.fields) }
 
-  are_names_or_count(split_fields(line, :space))
-    and not fields.any(field => starts_like_a_number(field.trim()))
+  are_names_or_count(first_fields(row.line, :space))
+    and not row.fields.any(field => starts_like_a_number(field.trim()))
 }
 
 // A header names the columns, or gives the count of points, as in a .pts file.
