@@ -1,16 +1,59 @@
-// Checks the names in a point file's header against the order and the unit in which its columns are
-// read.
-import ./columns { separator_of_names, split_names }
+// Judges a point file's header: whether a first line is one, what count it gives, and whether its
+// names agree with the order and the unit in which the columns are read.
+import ./columns { Row, first_fields, separator_of_names, split_names }
 import ./coordinates { Unit }
 
+// A damaged point mustn't pass for a header, so this looks at the line as it's split for numbers.
+// Between tabs, it goes by the first three words too, so that empty columns don't make a header of
+// "\t\t\t255". After those, a name may hold a number, as "Height (NAVD 88)" does.
+pub fn is_header(row: Row) -> Bool {
+  if row.separator != :tab { return are_names_or_count(row.fields) }
+
+  are_names_or_count(first_fields(row.line, :space))
+    and not row.fields.any(field => starts_like_a_number(field.trim()))
+}
+
+// A header names the columns, or gives the count of points, as in a .pts file.
+fn are_names_or_count(fields: [[u8]]) -> Bool {
+  if parse_count(fields) is not none { return true }
+  if fields is [east, ..] and east.trim().to_inf_or_nan() is not none { return false }
+  not fields.any(field => field.words().any(starts_like_a_number))
+}
+
+fn parse_count(fields: [[u8]]) -> u64? {
+  [count] = fields else return none
+  count.to_u64()
+}
+
+fn starts_like_a_number(word: [u8]) -> Bool { word.first() is some('0'..='9' | '+' | '-' | '.') }
+
+pub type Mismatch = wrong_order | wrong_unit(named: Unit, in_use: Unit)
+
+pub fn Mismatch.message(self) -> Text {
+  match self {
+    :wrong_order => "the header's columns must be east, north and up, in that order"
+    :wrong_unit(named, in_use) =>
+      "the header names the unit {named}, but the unit in use is {in_use}. "
+        + "All three coordinates are read in the unit of --units"
+  }
+}
+
+// Returns how many points the header promises, which is 0 unless it's a count.
+pub fn judge(row: Row, in_use: Unit) -> u64 {
+  names = Names.new(row.line)
+  if not names.are_in_order() { fail Mismatch.wrong_order }
+  if names.other_unit(in_use) is some(named) { fail Mismatch.wrong_unit(named, in_use) }
+  parse_count(row.fields) else 0
+}
+
 // `bare` is the line in lower case, without its quotes and brackets.
-pub type Header { bare: Text, units: List<NamedUnit> }
+type Names { bare: Text, units: List<NamedUnit> }
 
 // A unit that stood alone in brackets, and where in the bare line they were.
 data NamedUnit { unit: Unit, at: Int }
 
 // What's between brackets goes with them. A bracket that has no partner hides nothing.
-pub fn Header.new(line: [u8]) -> Header {
+fn Names.new(line: [u8]) -> Names {
   var bare = "", units = List<NamedUnit>(), opened_at = List<Int>(), since_opened = ""
   for char in line.utf8_lossy().lower_ascii().chars {
     if char is '"' | '\'' | '“' | '”' | '‘' | '’' { continue }
@@ -28,7 +71,7 @@ pub fn Header.new(line: [u8]) -> Header {
     }
   }
 
-  Header { bare, units }
+  Names { bare, units }
 }
 
 fn unit_in_brackets(text: Str) -> Unit? {
@@ -45,8 +88,8 @@ const axis_names: List<List<Text>> = [
 ]
 
 // Only an axis's first column counts, since a further one may be "Height" above the ground.
-pub fn Header.is_in_order(self) -> Bool {
-  names = @names_before(@bare.size)
+fn Names.are_in_order(self) -> Bool {
+  names = @before(@bare.size)
   for column, spellings in axis_names {
     if names.find_where(name => spellings.has(name)) is some(first) and first != column {
       return false
@@ -57,11 +100,11 @@ pub fn Header.is_in_order(self) -> Bool {
 }
 
 // Returns a unit other than the one in use, if one follows the name of east, north or up's column.
-pub fn Header.other_unit(self, in_use: Unit) -> Unit? {
+fn Names.other_unit(self, in_use: Unit) -> Unit? {
   for named in @units {
     if named.unit == in_use { continue }
 
-    names = @names_before(named.at)
+    names = @before(named.at)
     if names.size > 3 { break }
     if names.last() is some(name) and not name.is_empty() { return named.unit }
   }
@@ -69,6 +112,6 @@ pub fn Header.other_unit(self, in_use: Unit) -> Unit? {
   none
 }
 
-fn Header.names_before(self, end: Int) -> List<Text> {
+fn Names.before(self, end: Int) -> List<Text> {
   split_names(@bare[..end], separator_of_names(@bare))
 }

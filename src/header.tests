@@ -1,6 +1,6 @@
 fn column_names(line: Str) -> List<Text> {
-  header = Header.new(line)
-  header.names_before(header.bare.size)
+  names = Names.new(line)
+  names.before(names.bare.size)
 }
 
 expect column_names("Point ID, 'X' ;“Y”,Z [m]") == ["point id", "x", "y", "z"]
@@ -10,5 +10,5 @@ expect column_names("n (m,e,up") == ["n (m", "e", "up"]
 expect column_names("X\tY\tR,G,B") == ["x", "y", "r,g,b"]
 expect column_names("\tPoint ID\t,\tX\t,\tY") == ["point id", "x", "y"]
 
-expect Header.new("X (m),Y (m),Z (m) (ft)").other_unit(:m) == :ft
-expect Header.new("X (feet),Y (ft],Z (ft (US))").other_unit(:m) is none
+expect Names.new("X (m),Y (m),Z (m) (ft)").other_unit(:m) == :ft
+expect Names.new("X (feet),Y (ft],Z (ft (US))").other_unit(:m) is none

@@ -2,18 +2,13 @@
 import vectors
 import ./columns { Row, first_fields }
 import ./coordinates { Point, Unit }
-import ./header { Header }
+import ./header
 
 // The largest coordinate, in micrometres. It's 100,000 km, which covers every map grid. Much beyond
 // it, an F64 can no longer hold a position to the micrometre.
 const max_coordinate = 1e14
 
-pub type Problem =
-  | not_a_point
-  | commas_inside
-  | out_of_range
-  | wrong_order
-  | wrong_unit(named: Unit, in_use: Unit)
+pub type Problem = not_a_point | commas_inside | out_of_range | wrong_header(header.Mismatch)
 
 fn Problem.message(self) -> Text {
   match self {
@@ -21,10 +16,7 @@ fn Problem.message(self) -> Text {
     :commas_inside =>
       "a number seems to have a comma in it: write 1234.5, and not 1234,5 or 1,234.5"
     :out_of_range => "a coordinate must be a finite number within 100,000 km of the origin"
-    :wrong_order => "the header's columns must be east, north and up, in that order"
-    :wrong_unit(named, in_use) =>
-      "the header names the unit {named}, but the unit in use is {in_use}. "
-        + "All three coordinates are read in the unit of --units"
+    :wrong_header(mismatch) => mismatch.message()
   }
 }
 
@@ -55,15 +47,12 @@ pub fn Scan.add_line(edit self, line: [u8]) {
 
   row = Row.new(line)
   if row.separator == :tab { @has_tabbed_line = true }
-  if @points.is_empty() and not @has_header and is_header(row) {
-    names = Header.new(line)
-    if not names.is_in_order() { fail BadLine { number: @lines_read, problem: :wrong_order } }
-    if names.other_unit(@unit) is some(named) {
-      fail BadLine { number: @lines_read, problem: :wrong_unit(named, @unit) }
+  if @points.is_empty() and not @has_header and header.is_header(row) {
+    @count = header.judge(row, @unit) catch mismatch {
+      fail BadLine { number: @lines_read, problem: :wrong_header(mismatch) }
     }
 
     @has_header = true
-    @count = parse_count(row.fields) else 0
     return
   }
 
@@ -101,29 +90,6 @@ fn has_empty_cell(line: [u8]) -> Bool {
   cells = first_fields(line, :tab)
   cells.size == 3 and cells.any(cell => cell.trim().is_empty())
 }
-
-// Between tabs, it goes by the first three words too, so that empty columns don't make a header of
-// "\t\t\t255". After those, a name may hold a number, as "Height (NAVD 88)" does.
-fn is_header(row: Row) -> Bool {
-  if row.separator != :tab { return are_names_or_count(row.fields) }
-
-  are_names_or_count(first_fields(row.line, :space))
-    and not row.fields.any(field => starts_like_a_number(field.trim()))
-}
-
-// A header names the columns, or gives the count of points, as in a .pts file.
-fn are_names_or_count(fields: [[u8]]) -> Bool {
-  if parse_count(fields) is not none { return true }
-  if fields is [east, ..] and east.trim().to_inf_or_nan() is not none { return false }
-  not fields.any(field => field.words().any(starts_like_a_number))
-}
-
-fn parse_count(fields: [[u8]]) -> u64? {
-  [count] = fields else return none
-  count.to_u64()
-}
-
-fn starts_like_a_number(word: [u8]) -> Bool { word.first() is some('0'..='9' | '+' | '-' | '.') }
 
 fn parse_point(fields: [[u8]]) -> Point? {
   [east, north, up] = fields else return none

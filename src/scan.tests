@@ -195,13 +195,13 @@ test "a unit says nothing in a comment, or before a column's name" {
 
 test "a first column with no name still counts" {
   header = each(",x,y,z", ";x;y;z", "\tx\ty\tz", `"","x","y","z"`)
-  expect read_text(header) fails BadLine { number: 1, problem: :wrong_order }
+  expect read_text(header) fails BadLine { number: 1, problem: :wrong_header(:wrong_order) }
 }
 
 test "a comma in a further name doesn't hide the order of a tab-separated header" {
   expect read_text("Northing\tEasting\tElevation\tR,G,B\n1\t2\t3\t9,8,7") fails BadLine {
     number: 1,
-    problem: :wrong_order,
+    problem: :wrong_header(:wrong_order),
   }
 }
 
