@@ -1,6 +1,7 @@
 // Judges a point file's header: whether a first line is one, what count it gives, and whether its
 // names agree with the order and the unit in which the columns are read.
-import ./columns { Row, first_fields, separator_of_names, split_names }
+import ./brackets { Stretch }
+import ./columns { NameSeparator, Row, first_fields, separator_of_names, split_names }
 import ./coordinates { Unit }
 
 // A damaged point mustn't pass for a header, so this looks at the line as it's split for numbers.
@@ -46,38 +47,24 @@ pub fn judge(row: Row, in_use: Unit) -> u64 {
   parse_count(row.fields) else 0
 }
 
-// `bare` is the line in lower case, without its quotes and brackets.
-type Names { bare: Text, units: List<NamedUnit> }
+// The header's line, in lower case and without its quotes. `columns` has the name of each column,
+// without anything that was in brackets.
+type Names { stretches: List<Stretch>, separator: NameSeparator, columns: List<Text> }
 
-// A unit that stood alone in brackets, and where in the bare line they were.
-data NamedUnit { unit: Unit, at: Int }
-
-// What's between brackets goes with them. A bracket that has no partner hides nothing.
 fn Names.new(line: [u8]) -> Names {
-  var bare = "", units = List<NamedUnit>(), opened_at = List<Int>(), since_opened = ""
-  for char in line.utf8_lossy().lower_ascii().chars {
-    if char is '"' | '\'' | '“' | '”' | '‘' | '’' { continue }
-    if char is '(' | '[' {
-      opened_at.push(bare.size)
-      since_opened.clear()
-    }
-
-    bare.push_char(char)
-    since_opened.push_char(char)
-    if char is ')' | ']' and opened_at.pop() is some(start) {
-      bare.truncate(start)
-      for edit inner in units { inner.at = min(inner.at, start) }
-      if unit_in_brackets(since_opened) is some(unit) { units.push(NamedUnit { unit, at: start }) }
-    }
-  }
-
-  Names { bare, units }
+  stretches = brackets.split(without_quotes(line.utf8_lossy().lower_ascii()))
+  bare = stretches.map(stretch => stretch.outside).join("")
+  separator = separator_of_names(bare)
+  Names { stretches, separator, columns: split_names(bare, separator) }
 }
 
-fn unit_in_brackets(text: Str) -> Unit? {
-  round = text.strip_prefix("(")?.strip_suffix(")")
-  square = text.strip_prefix("[")?.strip_suffix("]")
-  Unit.from_name((try (round else square)).trim())
+fn without_quotes(text: Str) -> Text {
+  var rest = ""
+  for char in text.chars {
+    if char is not '"' | '\'' | '“' | '”' | '‘' | '’' { rest.push_char(char) }
+  }
+
+  rest
 }
 
 // The names of east, north and up. Other names say nothing.
@@ -89,9 +76,8 @@ const axis_names: List<List<Text>> = [
 
 // Only an axis's first column counts, since a further one may be "Height" above the ground.
 fn Names.are_in_order(self) -> Bool {
-  names = @before(@bare.size)
   for column, spellings in axis_names {
-    if names.find_where(name => spellings.has(name)) is some(first) and first != column {
+    if @columns.find_where(name => spellings.has(name)) is some(first) and first != column {
       return false
     }
   }
@@ -101,17 +87,19 @@ fn Names.are_in_order(self) -> Bool {
 
 // Returns a unit other than the one in use, if one follows the name of east, north or up's column.
 fn Names.other_unit(self, in_use: Unit) -> Unit? {
-  for named in @units {
-    if named.unit == in_use { continue }
-
-    names = @before(named.at)
+  var so_far = ""
+  for stretch in @stretches {
+    so_far.add(stretch.outside)
+    other = units_in(stretch.bracketed).first_where(unit => unit != in_use) else continue
+    names = split_names(so_far, @separator)
     if names.size > 3 { break }
-    if names.last() is some(name) and not name.is_empty() { return named.unit }
+    if names.last() is some(name) and not name.is_empty() { return other }
   }
 
   none
 }
 
-fn Names.before(self, end: Int) -> List<Text> {
-  split_names(@bare[..end], separator_of_names(@bare))
+// A unit has to stand alone in its brackets, though those may be inside others.
+fn units_in(bracketed: Str) -> List<Unit> {
+  brackets.innermost(bracketed).filter_map(text => Unit.from_name(text.trim()))
 }

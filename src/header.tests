@@ -1,10 +1,7 @@
 import vectors
 import ./scan { BadLine, read_text }
 
-fn column_names(line: Str) -> List<Text> {
-  names = Names.new(line)
-  names.before(names.bare.size)
-}
+fn column_names(line: Str) -> List<Text> { Names.new(line).columns }
 
 expect column_names("Point ID, 'X' ;“Y”,Z [m]") == ["point id", "x", "y", "z"]
 expect column_names("Point ID\tX (m, grid)\tY") == ["point id", "x", "y"]
