@@ -1,7 +1,8 @@
 // Reads a point file, which has east, north and up on each line.
 import vectors
-import ./columns { Row, first_fields }
+import ./columns { Row }
 import ./coordinates { Point, Unit }
+import ./empty_cells
 import ./header
 
 // The largest coordinate, in micrometres. It's 100,000 km, which covers every map grid. Much beyond
@@ -31,64 +32,48 @@ pub type Scan {
   pub readonly count: u64 = 0,
   lines_read: Int = 0,
   has_header: Bool = false,
-
-  // What `finish` goes by. A point is plain unless its line is split at tabs or has an empty cell.
-  has_tabbed_line: Bool = false,
-  has_plain_point: Bool = false,
-  first_with_empty_cell: Int? = none,
+  watch: empty_cells.Watch,
 }
 
-pub fn Scan.new(unit: Unit) -> Scan { Scan { unit } }
+pub fn Scan.new(unit: Unit) -> Scan { Scan { unit, watch: empty_cells.Watch.new() } }
 
 pub fn Scan.add_line(edit self, line: [u8]) {
   @lines_read += 1
-  content = line.trim()
-  if content.is_empty() or content.starts_with("#") or content.starts_with("//") { return }
+  if is_blank_or_comment(line) { return }
 
-  row = Row.new(line)
-  if row.separator == :tab { @has_tabbed_line = true }
+  @add_row(Row.new(line)) catch problem { fail BadLine { number: @lines_read, problem } }
+}
+
+fn Scan.add_row(edit self, row: Row) {
+  @watch.see_row(row)
   if @points.is_empty() and not @has_header and header.is_header(row) {
-    @count = header.judge(row, @unit) catch mismatch {
-      fail BadLine { number: @lines_read, problem: :wrong_header(mismatch) }
-    }
-
+    @count = header.judge(row, @unit) catch mismatch { fail Problem.wrong_header(mismatch) }
     @has_header = true
-    return
-  }
-
-  point = parse_point(row.fields) else fail BadLine { number: @lines_read, problem: :not_a_point }
-  if has_commas_inside(content) {
-    fail BadLine { number: @lines_read, problem: :commas_inside }
-  }
-
-  if not point.is_finite() or point.max_abs_component() * @unit.micrometres > max_coordinate {
-    fail BadLine { number: @lines_read, problem: :out_of_range }
-  }
-
-  @points.push(point)
-  if row.separator == :tab or @has_plain_point { return }
-
-  if not has_empty_cell(line) {
-    @has_plain_point = true
-  } else if @first_with_empty_cell is none {
-    @first_with_empty_cell = @lines_read
+  } else {
+    @points.push(read_point(row, @unit))
+    @watch.see_point(row, @lines_read)
   }
 }
 
-// By itself, "\t\t\t9,8,7" is an indented point. But where all the other points are separated by
-// tabs, it's a row with a color and no coordinates. That's only known at the end of the file.
 pub fn Scan.finish(self) {
-  if @has_tabbed_line and not @has_plain_point and @first_with_empty_cell is some(number) {
-    fail BadLine { number, problem: :not_a_point }
-  }
+  if @watch.misread_line() is some(number) { fail BadLine { number, problem: :not_a_point } }
 }
 
 pub fn Scan.is_short(self) -> Bool { u64(@points.size) < @count }
 
-// Whether tabs would split the line into three columns or more, with one of those three empty.
-fn has_empty_cell(line: [u8]) -> Bool {
-  cells = first_fields(line, :tab)
-  cells.size == 3 and cells.any(cell => cell.trim().is_empty())
+fn is_blank_or_comment(line: [u8]) -> Bool {
+  content = line.trim()
+  content.is_empty() or content.starts_with("#") or content.starts_with("//")
+}
+
+fn read_point(row: Row, unit: Unit) -> Point {
+  point = parse_point(row.fields) else fail Problem.not_a_point
+  if has_commas_inside(row.line) { fail Problem.commas_inside }
+  if not point.is_finite() or point.max_abs_component() * unit.micrometres > max_coordinate {
+    fail Problem.out_of_range
+  }
+
+  point
 }
 
 fn parse_point(fields: [[u8]]) -> Point? {
