@@ -107,7 +107,7 @@ test "points are read in a unit just when none of the first three columns names 
   headings = List.filled_by(measures.size, i => measures[i].heading(names.get(i) else "error"))
   header = write_header(headings)
   other = measures.first_items(3).first_where(it => it.mention.is_named and it.unit != in_use)
-  points = read_text("{header}\n1 2 3", in_use) catch bad {
+  points = read_text("{header}\n1 2 3", in_use) catch BadLine(bad) {
     named = (other else panic("a header that agrees was refused")).unit
     expect bad.message()
       .starts_with("line 1: the header names the unit {named}, but the unit in use is {in_use}.")

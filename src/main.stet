@@ -75,34 +75,17 @@ fn each_line<E>(path: Path, handle: fn([u8]) fails E) {
 fn read_scan(path: Path, unit: Unit) -> Scan {
   claim if succeeds { result.points.size >= result.count }
 
-  // A cut usually breaks a line, so in a file that's short so far, a bad line waits for the next.
-  var scanned = Scan.new(unit), broken: scan.BadLine? = none
+  var reader = scan.Reader.new(unit)
   {
-    each_line(path, line => {
-      if broken is some(bad) { fail bad }
-      scanned.add_line(line) catch bad {
-        if not scanned.is_short() { fail bad }
-        broken = bad
-      }
-    })
-
-    scanned.finish()
+    each_line(path, line => reader.add_line(line))
+    reader.finish()
   } catch e {
     match e {
       scan.BadLine(bad) => fail Failure.bad_scan(bad.message())
+      scan.CutShort(cut) => fail Failure.bad_scan(cut.message())
       io.Error(reason) => fail Failure.cannot_start("{reason}")
     }
   }
-
-  if scanned.is_short() {
-    last_line = broken.map(bad => "{bad.message()}; ") else ""
-    points = scanned.points.size.with_noun("point", "points")
-    count = "{scanned.count}".with_commas()
-    numbers = "its header's count is {count}, but it has {points}"
-    fail Failure.bad_scan("{last_line}the file seems cut short: {numbers}")
-  }
-
-  scanned
 }
 
 // A wrong box or unit often leaves nothing, so after cleaning this says where the points are.

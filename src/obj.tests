@@ -5,17 +5,18 @@ import ./frame { Frame }
 import ./mesh_file { turn_back }
 import ./plane
 import ./saved_obj { SavedObj, read_obj }
-import ./scan { Scan }
+import ./scan { scan_of }
 
 // The distances are measured on the file's text, as someone who checks it would.
 test "each scanned point lies on its triangles as they're written" (seed: u32, unit: Unit) {
-  var rng = random.new(seed), scanned = Scan.new(unit)
+  var rng = random.new(seed), text = ""
   offset = each(0.0, 9.9e13 / unit.micrometres)
   for _ in 0..12 {
     along = rng.normal() * 20.0
-    scanned.add_line("{offset + along} {along / 3.0 + rng.normal() - offset} {rng.normal() * 20.0}")
+    text.add("{offset + along} {along / 3.0 + rng.normal() - offset} {rng.normal() * 20.0}\n")
   }
 
+  scanned = scan_of(text, unit)
   frame = Frame.new(plane.fit(scanned.points, unit), unit)
   mesh = triangulate_all(scanned.points.map(point => frame.flatten(point))).mesh
   var file = List<u8>()

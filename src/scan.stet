@@ -25,41 +25,73 @@ pub data BadLine { number: Int, problem: Problem }
 
 pub fn BadLine.message(self) -> Text { "line {@number}: {@problem.message()}" }
 
+// The file has fewer points than its header's count. `last_line` is there if it ends in a bad line.
+pub data CutShort { count: u64, found: Int, last_line: BadLine? }
+
+pub fn CutShort.message(self) -> Text {
+  last_line = @last_line.map(bad => "{bad.message()}; ") else ""
+  (count, found) = ("{@count}".with_commas(), @found.with_noun("point", "points"))
+  "{last_line}the file seems cut short: its header's count is {count}, but it has {found}"
+}
+
 // The points are in the file's order and in its unit. `count` is how many its header promises.
 pub type Scan {
   pub readonly unit: Unit,
   pub readonly points: List<Point> = [],
   pub readonly count: u64 = 0,
-  lines_read: Int = 0,
-  has_header: Bool = false,
-  watch: empty_cells.Watch,
 }
 
-pub fn Scan.new(unit: Unit) -> Scan { Scan { unit, watch: empty_cells.Watch.new() } }
+fn Scan.is_short(self) -> Bool { u64(@points.size) < @count }
 
-pub fn Scan.add_line(edit self, line: [u8]) {
+// Takes a file a line at a time.
+pub type Reader {
+  scan: Scan,
+  watch: empty_cells.Watch,
+  lines_read: Int = 0,
+  has_header: Bool = false,
+
+  // A cut usually breaks a line, so in a file that's short so far, a bad line waits for the next.
+  broken: BadLine? = none,
+}
+
+pub fn Reader.new(unit: Unit) -> Reader {
+  Reader { scan: Scan { unit }, watch: empty_cells.Watch.new() }
+}
+
+pub fn Reader.add_line(edit self, line: [u8]) {
+  if @broken is some(bad) { fail bad }
+
   @lines_read += 1
   if is_blank_or_comment(line) { return }
 
-  @add_row(Row.new(line)) catch problem { fail BadLine { number: @lines_read, problem } }
+  @add_row(Row.new(line)) catch problem {
+    bad = BadLine { number: @lines_read, problem }
+    if not @scan.is_short() { fail bad }
+    @broken = bad
+  }
 }
 
-fn Scan.add_row(edit self, row: Row) {
+fn Reader.add_row(edit self, row: Row) {
   @watch.see_row(row)
-  if @points.is_empty() and not @has_header and header.is_header(row) {
-    @count = header.judge(row, @unit) catch mismatch { fail Problem.wrong_header(mismatch) }
+  if @scan.points.is_empty() and not @has_header and header.is_header(row) {
+    @scan.count = header.judge(row, @scan.unit) catch e { fail Problem.wrong_header(e) }
     @has_header = true
   } else {
-    @points.push(read_point(row, @unit))
+    @scan.points.push(read_point(row, @scan.unit))
     @watch.see_point(row, @lines_read)
   }
 }
 
-pub fn Scan.finish(self) {
-  if @watch.misread_line() is some(number) { fail BadLine { number, problem: :not_a_point } }
-}
+pub fn Reader.finish(take self) -> Scan {
+  claim if succeeds { result.points.size >= result.count }
 
-pub fn Scan.is_short(self) -> Bool { u64(@points.size) < @count }
+  if @watch.misread_line() is some(number) { fail BadLine { number, problem: :not_a_point } }
+  if @scan.is_short() {
+    fail CutShort { count: @scan.count, found: @scan.points.size, last_line: @broken }
+  }
+
+  take @scan
+}
 
 fn is_blank_or_comment(line: [u8]) -> Bool {
   content = line.trim()

@@ -1,9 +1,10 @@
-pub fn read_text(text: Str, unit: Unit = :m) -> List<Point> {
-  var scan = Scan.new(unit)
-  for line in text.lines() { scan.add_line(line) }
-  scan.finish()
-  scan.points
+pub fn scan_of(text: Str, unit: Unit) -> Scan {
+  var reader = Reader.new(unit)
+  for line in text.lines() { reader.add_line(line) }
+  reader.finish()
 }
+
+pub fn read_text(text: Str, unit: Unit = :m) -> List<Point> { scan_of(text, unit).points }
 
 test "columns are separated by spaces, tabs, commas or semicolons" {
   line = each("1 -2.5 3e1", " 1\t-2.5\t 30 ", "1, -2.5, 30", "1;-2.5;30", "1 -2.5 30 255 red")
@@ -144,7 +145,7 @@ test "coordinates reach 100,000 km in any unit" {
 }
 
 test "any bytes give a finite point, nothing or a refusal" (line: List<u8>) {
-  var scan = Scan.new(:m)
-  scan.add_line(line) catch _ {}
-  expect scan.points.all(point => point.is_finite())
+  var reader = Reader.new(:m)
+  reader.add_line(line) catch _ {}
+  expect reader.scan.points.all(point => point.is_finite())
 }

@@ -3,6 +3,7 @@ import ./mesh { Triangle }
 import ./mesh_file
 import ./plane { Plane }
 import ./saved_stl { read_facets }
+import ./scan { scan_of }
 
 // A wall through the origin that faces south, so a spot's x is east and its y is up.
 const south: Point = vec3(0.0, -1.0, 0.0)
@@ -50,8 +51,7 @@ test "a sliver that was flattened, to a line or edge-on, has the normal that it 
 
 // Rounds the mesh of these points on the south wall, which are in millimetres.
 fn round_scan(lines: Str, max_gap: Int? = none) -> List<Corner> {
-  var scanned = Scan.new(:mm)
-  for line in lines.lines() { scanned.add_line(line) }
+  scanned = scan_of(lines, :mm)
   frame = south_wall()
   mesh = triangulate_all(scanned.points.map(point => frame.flatten(point)), max_gap).mesh
   round(mesh_file.turn_back(frame, mesh.spots, scanned), mesh, frame, scanned)
