@@ -1,10 +1,11 @@
-// The command line, and all reading and writing of files.
+// The command line, and the steps of a run in their order.
 import cli
 import io
 import system
 import ./cleaning { Selection, is_wanted }
 import ./coordinates { Unit }
 import ./delaunay { Surface }
+import ./failure { Failure }
 import ./frame { Frame }
 import ./levels { depth_text }
 import ./lines
@@ -12,6 +13,7 @@ import ./mesh { Mesh, uses_only }
 import ./mesh_file
 import ./obj
 import ./orientation { Face }
+import ./overwriting { Paths }
 import ./plane
 import ./region { Region }
 import ./scan { Scan }
@@ -52,6 +54,10 @@ fn Options.asks_for_cleaning(self) -> Bool {
   not @keep.is_empty() or not @cut.is_empty() or @strays is not none or @thin is not none
 }
 
+fn Options.paths(self) -> Paths {
+  Paths { points: @points.path(), out: @out?.path(), mesh: @mesh?.path() }
+}
+
 type MeshFormat = obj | stl
 
 fn Options.mesh_format(self) -> MeshFormat {
@@ -61,10 +67,6 @@ fn Options.mesh_format(self) -> MeshFormat {
 // Files are changed only by the saves in `run`, which has a claim about them.
 claim never uses files except [files.read, io.save_or_print]
 claim never uses io.save_or_print except [run]
-
-// The ways that a run can fail. Each one holds the message for the user, unless printing it would
-// damage the scan.
-type Failure = bad_scan(Text) | cannot_start(Text) | write_failed(Text) | stderr_is_scan
 
 fn each_line<E>(path: Path, handle: fn([u8]) fails E) {
   var reader = io.reader(path), splitter = lines.Splitter.new()
@@ -143,59 +145,6 @@ fn find_relief(surface: Surface, interval: Length) -> Relief {
   Relief.of(surface, interval.units) catch too_many {
     numbers = "{too_many.count.with_commas()} levels, and the limit is {levels.limit.with_commas()}"
     fail Failure.cannot_start("the map would have {numbers}. The interval is in millimetres")
-  }
-}
-
-fn refuse_overwriting(options: Options) {
-  (points, out, mesh) = (options.points.path(), options.out?.path(), options.mesh?.path())
-
-  // This goes first, since any other refusal would be printed into the scan.
-  if shared_kind(points, "/dev/stderr") == :file { fail Failure.stderr_is_scan }
-
-  if is_same_file(out, points) {
-    fail Failure.cannot_start("--out would overwrite the point file")
-  }
-
-  if is_same_file(mesh, points) {
-    fail Failure.cannot_start("--mesh would overwrite the point file")
-  }
-
-  if out is none and shared_kind(points, "/dev/stdout") == :file {
-    fail Failure.cannot_start("standard output is the point file")
-  }
-
-  if is_same_file(out, mesh) {
-    fail Failure.cannot_start("--out and --mesh are the same file")
-  }
-
-  // A terminal or /dev/null can take both, since nothing reads them back.
-  if out is none
-      and mesh is some(path)
-      and shared_kind(path, "/dev/stdout") is some(kind)
-      and kind != :char_device {
-    fail Failure.cannot_start("standard output and --mesh are the same file")
-  }
-}
-
-// If a standard stream leads to the same place as the path, this is the kind of file that's there.
-fn shared_kind(path: Path, stream: Path) -> system.FileKind? {
-  {
-    stat = try io.stat(path)
-    if io.is_same_file(path, stream) { stat.kind } else { none }
-  } catch e {
-    fail Failure.cannot_start("{e}")
-  }
-}
-
-// Names that don't exist yet are compared by their full paths. Nothing else is, since a pipe such
-// as /dev/fd/63 has no full path.
-fn is_same_file(first: Path?, second: Path?) -> Bool {
-  (some(a), some(b)) = (first, second) else return false
-  {
-    io.is_same_file(a, b)
-      or (io.stat(a) is none and io.stat(b) is none and io.is_within(a, b) and io.is_within(b, a))
-  } catch e {
-    fail Failure.cannot_start("{e}")
   }
 }
 
@@ -335,7 +284,8 @@ fn run(options: Options) {
     }
   }
 
-  refuse_overwriting(options)
+  paths = options.paths()
+  paths.refuse_overwriting()
   scanned = read_scan(options.points.path(), options.units)
   var selection = Selection.new(scanned.points.size, options.asks_for_cleaning())
   selection.crop(scanned.points, options.keep, options.cut)
@@ -351,10 +301,10 @@ fn run(options: Options) {
   relief = find_relief(surface, options.interval)
 
   // Names may lead elsewhere by now, and a link to the mesh's name does once the mesh exists.
-  refuse_overwriting(options)
+  paths.refuse_overwriting()
   if options.mesh is some(file) {
     save_mesh(file.path(), options.mesh_format(), surface.mesh, frame, scanned)
-    refuse_overwriting(options)
+    paths.refuse_overwriting()
   }
 
   name = options.points.text()
@@ -369,20 +319,8 @@ fn run(options: Options) {
   print_summary(face, selection, surface.mesh, options.mesh_format(), relief)
 }
 
-fn report_error(exit_code: u8, message: Str) -> u8 {
-  io.report(exit_code, "relief: {system.unquoted_line(message)}")
-}
-
 fn main() -> u8 {
   options = cli.read<Options>("relief") catch e { return cli.report(e) }
-  run(options) catch failure {
-    return match failure {
-      :bad_scan(message) => report_error(1, message)
-      :cannot_start(message) => report_error(2, message)
-      :write_failed(message) => report_error(3, message)
-      :stderr_is_scan => 2
-    }
-  }
-
+  run(options) catch failure { return failure.report() }
   0
 }
