@@ -7,10 +7,10 @@ import ./coordinates { Unit }
 import ./delaunay { Surface }
 import ./failure { Failure }
 import ./frame { Frame }
-import ./levels { depth_text }
+import ./levels
 import ./lines
 import ./mesh { Mesh, uses_only }
-import ./mesh_file
+import ./mesh_file { MeshFormat }
 import ./obj
 import ./orientation { Face }
 import ./overwriting { Paths }
@@ -18,6 +18,7 @@ import ./plane
 import ./region { Region }
 import ./scan { Scan }
 import ./stl
+import ./summary
 import ./svg { Relief }
 
 type Length = levels.Millimetres where it > 0, "must be more than 0 mm"
@@ -57,8 +58,6 @@ fn Options.asks_for_cleaning(self) -> Bool {
 fn Options.paths(self) -> Paths {
   Paths { points: @points.path(), out: @out?.path(), mesh: @mesh?.path() }
 }
-
-type MeshFormat = obj | stl
 
 fn Options.mesh_format(self) -> MeshFormat {
   if @mesh is some(file) and file.text().lower_ascii().ends_with(".stl") { :stl } else { :obj }
@@ -191,21 +190,6 @@ fn save_mesh(path: Path, format: MeshFormat, mesh: Mesh, frame: Frame, scanned: 
   }
 }
 
-// This goes to standard error, since standard output may hold the map.
-fn print_summary(face: Face, selection: Selection, mesh: Mesh, format: MeshFormat, relief: Relief) {
-  attitude = face.attitude()
-  io.print_error("plane: {attitude.strike_and_dip()}; it {attitude.outlook()}")
-  if face.evidence.doubt() is some(doubt) { io.print_error("warning: {doubt.warning}") }
-  if selection.is_cleaned { io.print_error("clean: {selection.counts()}") }
-
-  triangles = mesh.triangles.size.with_noun("triangle", "triangles")
-  points = "{mesh.vertex_count()} of the {mesh.spots.size} points"
-  saved = if format == :stl { ", saved as STL" } else { "" }
-  io.print_error("mesh: {triangles} on {points}{saved}")
-  depths = "{depth_text(relief.low)} to {depth_text(relief.high)} mm"
-  io.print_error("depth: {depths}, with {relief.levels.size.with_noun("level", "levels")}")
-}
-
 // Whether the system has said that the name doesn't lead to the scan, by any link.
 spec fn was_told_apart(path: Path, options: Options) -> Bool {
   io.is_same_file(path, options.points.path()) returned false
@@ -316,7 +300,7 @@ fn run(options: Options) {
     fail Failure.write_failed("can't write the map: {e}")
   }
 
-  print_summary(face, selection, surface.mesh, options.mesh_format(), relief)
+  summary.print(face, selection, surface.mesh, options.mesh_format(), relief)
 }
 
 fn main() -> u8 {

@@ -5,6 +5,8 @@ import ./frame { Frame }
 import ./grid { Spot }
 import ./scan { Scan }
 
+pub type MeshFormat = obj | stl
+
 pub const tolerance_mm = 0.01
 
 // Even in metres, this many decimal places give micrometres.
