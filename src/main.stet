@@ -1,7 +1,6 @@
 // The command line, and the steps of a run in their order.
 import cli
 import io
-import system
 import ./cleaning { Selection, is_wanted }
 import ./coordinates { Unit }
 import ./delaunay { Surface }
@@ -63,132 +62,15 @@ fn Options.mesh_format(self) -> MeshFormat {
   if @mesh is some(file) and file.text().lower_ascii().ends_with(".stl") { :stl } else { :obj }
 }
 
+fn main() -> u8 {
+  options = cli.read<Options>("relief") catch e { return cli.report(e) }
+  run(options) catch failure { return failure.report() }
+  0
+}
+
 // Files are changed only by the saves in `run`, which has a claim about them.
 claim never uses files except [files.read, io.save_or_print]
 claim never uses io.save_or_print except [run]
-
-fn each_line<E>(path: Path, handle: fn([u8]) fails E) {
-  var reader = io.reader(path), splitter = lines.Splitter.new()
-  while reader.next() is some(chunk) { splitter.add(chunk, handle) }
-  splitter.finish(handle)
-}
-
-fn read_scan(path: Path, unit: Unit) -> Scan {
-  claim if succeeds { result.points.size >= result.count }
-
-  var reader = scan.Reader.new(unit)
-  {
-    each_line(path, line => reader.add_line(line))
-    reader.finish()
-  } catch e {
-    match e {
-      scan.BadLine(bad) => fail Failure.bad_scan(bad.message())
-      scan.CutShort(cut) => fail Failure.bad_scan(cut.message())
-      io.Error(reason) => fail Failure.cannot_start("{reason}")
-    }
-  }
-}
-
-// A wrong box or unit often leaves nothing, so after cleaning this says where the points are.
-fn unmappable(reason: Str, scanned: Scan, selection: Selection) -> Failure {
-  if not selection.is_cleaned { return :bad_scan(reason) }
-
-  left = "{selection.kept.size.with_commas()} of {selection.total.with_noun("point", "points")}"
-  whole = Region.around(scanned.points)
-  :bad_scan("{reason}. Cleaning left {left}. The whole file is within --keep {whole}")
-}
-
-fn find_face(scanned: Scan, selection: Selection, facing: orientation.Bearing?) -> Face {
-  // The plane and its side come from the points that are kept, and from no others.
-  spec remaining = selection.kept.map(i => scanned.points[i])
-  claim before plane.fit(given, _) { identical(given, remaining) }
-  claim before orientation.find_outside(_, given, _, _) { identical(given, remaining) }
-
-  points = selection.kept.map(i => scanned.points[i])
-  fitted = plane.fit(points, scanned.unit) catch e {
-    reason = match e {
-      :too_few_points => "a plane needs at least three points"
-      :on_one_line => "the points are all on one line, so no plane fits them best"
-    }
-
-    fail unmappable(reason, scanned, selection)
-  }
-
-  orientation.find_outside(fitted, points, scanned.unit, facing) catch _ {
-    fail Failure.cannot_start("--facing points along the face, and not out of it")
-  }
-}
-
-fn find_surface(scanned: Scan, selection: Selection, frame: Frame, max_gap: Length?) -> Surface {
-  // Spot n is the scan's point n, so an index of a spot is also an index of a point.
-  claim if succeeds {
-    result.mesh.spots.size == scanned.points.size
-      and every i, point in scanned.points { result.mesh.spots[i] == frame.flatten(point) }
-  }
-
-  claim if succeeds { uses_only(result.mesh.triangles, selection.kept) }
-
-  spots = scanned.points.map(point => frame.flatten(point))
-  surface = delaunay.triangulate(spots, selection.kept, max_gap?.units)
-  if surface.mesh.triangles.is_empty() {
-    limit = if max_gap is none { "" } else { " whose sides are within --max-gap" }
-    fail unmappable("the points make no triangle{limit}", scanned, selection)
-  }
-
-  surface
-}
-
-fn find_relief(surface: Surface, interval: Length) -> Relief {
-  claim if succeeds { result.interval == interval.units }
-
-  Relief.of(surface, interval.units) catch too_many {
-    numbers = "{too_many.count.with_commas()} levels, and the limit is {levels.limit.with_commas()}"
-    fail Failure.cannot_start("the map would have {numbers}. The interval is in millimetres")
-  }
-}
-
-fn save_mesh(path: Path, format: MeshFormat, mesh: Mesh, frame: Frame, scanned: Scan) {
-  // The file gets the mesh's own triangles, and the vertices that were turned back and checked.
-  claim before obj.write(written, triangles, _, _) {
-    triangles == mesh.triangles
-      and last mesh_file.turn_back(_, spots, _) returned checked
-      and spots == mesh.spots
-      and identical(written, checked)
-  }
-
-  // An STL gets that same mesh, and those same vertices once their rounding has been accepted.
-  claim before stl.write(written, saved, _, _, _) {
-    identical(saved, mesh)
-      and last mesh_file.turn_back(_, spots, _) returned checked
-      and spots == mesh.spots
-      and last stl.round(given, judged, _, source) returned accepted
-      and identical(given, checked)
-      and identical(judged, mesh)
-      and identical(source, scanned)
-      and identical(written, accepted)
-  }
-
-  // An STL that's refused fails the save before the file is touched.
-  claim if stl.round failed { fails and io.save_or_print never called }
-
-  vertices = mesh_file.turn_back(frame, mesh.spots, scanned)
-  {
-    match format {
-      :obj => io.save_or_print(path, add => obj.write(vertices, mesh.triangles, scanned.unit, add))
-      :stl => {
-        corners = stl.round(vertices, mesh, frame, scanned)
-        io.save_or_print(path, add => stl.write(corners, mesh, frame, scanned.unit, add))
-      }
-    }
-  } catch e {
-    reason = match e {
-      stl.Damage(damage) => damage.message()
-      io.Error(error) => "{error}"
-    }
-
-    fail Failure.write_failed("can't write the mesh: {reason}")
-  }
-}
 
 // Whether the system has said that the name doesn't lead to the scan, by any link.
 spec fn was_told_apart(path: Path, options: Options) -> Bool {
@@ -303,8 +185,125 @@ fn run(options: Options) {
   summary.print(face, selection, surface.mesh, options.mesh_format(), relief)
 }
 
-fn main() -> u8 {
-  options = cli.read<Options>("relief") catch e { return cli.report(e) }
-  run(options) catch failure { return failure.report() }
-  0
+fn read_scan(path: Path, unit: Unit) -> Scan {
+  claim if succeeds { result.points.size >= result.count }
+
+  var reader = scan.Reader.new(unit)
+  {
+    each_line(path, line => reader.add_line(line))
+    reader.finish()
+  } catch e {
+    match e {
+      scan.BadLine(bad) => fail Failure.bad_scan(bad.message())
+      scan.CutShort(cut) => fail Failure.bad_scan(cut.message())
+      io.Error(reason) => fail Failure.cannot_start("{reason}")
+    }
+  }
+}
+
+fn each_line<E>(path: Path, handle: fn([u8]) fails E) {
+  var reader = io.reader(path), splitter = lines.Splitter.new()
+  while reader.next() is some(chunk) { splitter.add(chunk, handle) }
+  splitter.finish(handle)
+}
+
+fn find_face(scanned: Scan, selection: Selection, facing: orientation.Bearing?) -> Face {
+  // The plane and its side come from the points that are kept, and from no others.
+  spec remaining = selection.kept.map(i => scanned.points[i])
+  claim before plane.fit(given, _) { identical(given, remaining) }
+  claim before orientation.find_outside(_, given, _, _) { identical(given, remaining) }
+
+  points = selection.kept.map(i => scanned.points[i])
+  fitted = plane.fit(points, scanned.unit) catch e {
+    reason = match e {
+      :too_few_points => "a plane needs at least three points"
+      :on_one_line => "the points are all on one line, so no plane fits them best"
+    }
+
+    fail unmappable(reason, scanned, selection)
+  }
+
+  orientation.find_outside(fitted, points, scanned.unit, facing) catch _ {
+    fail Failure.cannot_start("--facing points along the face, and not out of it")
+  }
+}
+
+fn find_surface(scanned: Scan, selection: Selection, frame: Frame, max_gap: Length?) -> Surface {
+  // Spot n is the scan's point n, so an index of a spot is also an index of a point.
+  claim if succeeds {
+    result.mesh.spots.size == scanned.points.size
+      and every i, point in scanned.points { result.mesh.spots[i] == frame.flatten(point) }
+  }
+
+  claim if succeeds { uses_only(result.mesh.triangles, selection.kept) }
+
+  spots = scanned.points.map(point => frame.flatten(point))
+  surface = delaunay.triangulate(spots, selection.kept, max_gap?.units)
+  if surface.mesh.triangles.is_empty() {
+    limit = if max_gap is none { "" } else { " whose sides are within --max-gap" }
+    fail unmappable("the points make no triangle{limit}", scanned, selection)
+  }
+
+  surface
+}
+
+// A wrong box or unit often leaves nothing, so after cleaning this says where the points are.
+fn unmappable(reason: Str, scanned: Scan, selection: Selection) -> Failure {
+  if not selection.is_cleaned { return :bad_scan(reason) }
+
+  left = "{selection.kept.size.with_commas()} of {selection.total.with_noun("point", "points")}"
+  whole = Region.around(scanned.points)
+  :bad_scan("{reason}. Cleaning left {left}. The whole file is within --keep {whole}")
+}
+
+fn find_relief(surface: Surface, interval: Length) -> Relief {
+  claim if succeeds { result.interval == interval.units }
+
+  Relief.of(surface, interval.units) catch too_many {
+    numbers = "{too_many.count.with_commas()} levels, and the limit is {levels.limit.with_commas()}"
+    fail Failure.cannot_start("the map would have {numbers}. The interval is in millimetres")
+  }
+}
+
+fn save_mesh(path: Path, format: MeshFormat, mesh: Mesh, frame: Frame, scanned: Scan) {
+  // The file gets the mesh's own triangles, and the vertices that were turned back and checked.
+  claim before obj.write(written, triangles, _, _) {
+    triangles == mesh.triangles
+      and last mesh_file.turn_back(_, spots, _) returned checked
+      and spots == mesh.spots
+      and identical(written, checked)
+  }
+
+  // An STL gets that same mesh, and those same vertices once their rounding has been accepted.
+  claim before stl.write(written, saved, _, _, _) {
+    identical(saved, mesh)
+      and last mesh_file.turn_back(_, spots, _) returned checked
+      and spots == mesh.spots
+      and last stl.round(given, judged, _, source) returned accepted
+      and identical(given, checked)
+      and identical(judged, mesh)
+      and identical(source, scanned)
+      and identical(written, accepted)
+  }
+
+  // An STL that's refused fails the save before the file is touched.
+  claim if stl.round failed { fails and io.save_or_print never called }
+
+  vertices = mesh_file.turn_back(frame, mesh.spots, scanned)
+  {
+    match format {
+      :obj => io.save_or_print(path, add => obj.write(vertices, mesh.triangles, scanned.unit, add))
+      :stl => {
+        corners = stl.round(vertices, mesh, frame, scanned)
+        io.save_or_print(path, add => stl.write(corners, mesh, frame, scanned.unit, add))
+      }
+    }
+  } catch e {
+    reason = match e {
+      stl.Damage(damage) => damage.message()
+      io.Error(error) => "{error}"
+    }
+
+    fail Failure.write_failed("can't write the mesh: {reason}")
+  }
 }
