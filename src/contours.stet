@@ -188,10 +188,10 @@ fn contour_at(
   }
 }
 
-// The closed lines around all the triangles, and around any holes among them.
-pub fn Backing.rim_lines(self) -> List<Line> {
-  segments = @rim.map(edge => Segment { from: :corner(edge.from), to: :corner(edge.to) })
-  to_lines(@spots, segments, 0)
+// The closed lines that a rim's edges make.
+pub fn rim_lines(spots: [Spot], rim: [Edge]) -> List<Line> {
+  links = rim.map(edge => Link { from: edge.from, to: edge.to })
+  chains(links).map(chain => chain.map(corner => on_plane(spots[corner])))
 }
 
 fn lowest(spots: [Spot], triangle: Triangle) -> Int {
@@ -215,7 +215,8 @@ fn spans_a_level(spots: [Spot], triangle: Triangle, levels: [Micrometres]) -> Bo
 
 // Segments are joined by the indexes of their ends, and never by comparing floats.
 type Node = corner(Int) | crossing(below: Int, above: Int)
-data Segment { from: Node, to: Node }
+data Link<N> { from: N, to: N }
+type Segment = Link<Node>
 
 fn segment_across(spots: [Spot], triangle: Triangle, level: Micrometres) -> Segment {
   claim every piece: Piece {
@@ -292,39 +293,39 @@ fn line_along(spots: [Spot], chain: [Node], level: Micrometres) -> Line {
   line
 }
 
-// Joins segments end to end, using each once. Several may start at one node, where the rim touches
+// Joins links end to end, using each once. Several may start at one node, where the rim touches
 // itself.
-fn chains(segments: [Segment]) -> List<List<Node>> {
-  claim every s: Segment { is_in_chains(result, s) == segments.has(s) }
+fn chains<N: Key + Plain>(links: [Link<N>]) -> List<List<N>> {
+  claim every s: Link<N> { is_in_chains(result, s) == links.has(s) }
 
-  var onward = Map<Node, List<Node>>()
-  for at, segment in segments {
-    invariant every s: Segment { is_unused(onward, s) == segments[..at].has(s) }
+  var onward = Map<N, List<N>>()
+  for at, link in links {
+    invariant every s: Link<N> { is_unused(onward, s) == links[..at].has(s) }
 
-    onward.get_or_insert(segment.from, []).push(segment.to)
+    onward.get_or_insert(link.from, []).push(link.to)
   }
 
   // Open chains go first, so that none is entered in its middle.
-  ends = Set.of(segments.map(segment => segment.to))
-  starts = segments.map(segment => segment.from)
+  ends = Set.of(links.map(link => link.to))
+  starts = links.map(link => link.from)
   in_order = starts.filter(node => not ends.has(node)) + starts
-  var found = List<List<Node>>()
+  var found = List<List<N>>()
   for at, start in in_order {
-    invariant every s: Segment {
-      segments.has(s) == (is_unused(onward, s) or is_in_chains(found, s))
+    invariant every s: Link<N> {
+      links.has(s) == (is_unused(onward, s) or is_in_chains(found, s))
     }
 
-    invariant every s: Segment {
+    invariant every s: Link<N> {
       if is_unused(onward, s) { not in_order[..at].has(s.from) }
     }
 
     while onward.get(start) is some(choices) and not choices.is_empty() {
-      // Following a chain only moves segments from the unused to the found.
-      invariant every s: Segment {
-        segments.has(s) == (is_unused(onward, s) or is_in_chains(found, s))
+      // Following a chain only moves links from the unused to the found.
+      invariant every s: Link<N> {
+        links.has(s) == (is_unused(onward, s) or is_in_chains(found, s))
       }
 
-      invariant every s: Segment {
+      invariant every s: Link<N> {
         if is_unused(onward, s) { not in_order[..at].has(s.from) }
       }
 
@@ -335,15 +336,15 @@ fn chains(segments: [Segment]) -> List<List<Node>> {
   found
 }
 
-// Uses up segments from `start` on, until it comes to a node that has none left.
-fn follow(edit onward: Map<Node, List<Node>>, start: Node) -> List<Node> {
-  claim every s: Segment {
+// Uses up links from `start` on, until it comes to a node that has none left.
+fn follow<N: Key + Plain>(edit onward: Map<N, List<N>>, start: N) -> List<N> {
+  claim every s: Link<N> {
     is_unused(old onward, s) == (is_unused(onward, s) or is_link(result, s))
   }
 
-  var chain: List<Node> = [start]
+  var chain: List<N> = [start]
   while edit onward.get(chain[chain.size - 1]) is some(choices) and choices.pop() is some(next) {
-    invariant every s: Segment {
+    invariant every s: Link<N> {
       is_unused(old onward, s) == (is_unused(onward, s) or is_link(chain, s))
     }
 

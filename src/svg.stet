@@ -82,7 +82,7 @@ pub fn write<E>(
   // Each contour runs where the rock is at its depth, all the way, and nowhere else.
   claim before draw_contour(contour, _, _) { contour.is_true_to(surface.mesh) }
 
-  rim = Backing.new(surface).rim_lines()
+  rim = contours.rim_lines(surface.mesh.spots, surface.rim)
   sheet = Sheet.around(rim)
   (width, height) = (pixels(sheet.size.x), pixels(sheet.size.y))
   add("""
@@ -96,7 +96,12 @@ pub fn write<E>(
   rim_path = sheet.path(rim)
   patches = contours.useful_patches(surface, relief.levels)
   backing = Backing.new(surface, patches)
-  backing_path = if patches is none { rim_path } else { sheet.path(backing.rim_lines()) }
+  backing_path = if patches is none {
+    rim_path
+  } else {
+    sheet.path(contours.rim_lines(backing.spots, backing.rim))
+  }
+
   add(line_of("<path d='{backing_path}' fill='{relief.band_color(relief.low)}'/>"))
   var placed = List<Label>()
   contours.trace(surface, backing, relief.levels, contour => {

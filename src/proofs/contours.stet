@@ -46,15 +46,15 @@ spec fn passes(spots: [Spot], chain: [Node], level: Micrometres, piece: Piece) -
   }
 }
 
-spec fn is_unused(onward: Map<Node, List<Node>>, s: Segment) -> Bool {
+spec fn is_unused<N: Key + Plain>(onward: Map<N, List<N>>, s: Link<N>) -> Bool {
   onward.get(s.from) is some(choices) and choices.has(s.to)
 }
 
-spec fn is_link(chain: [Node], s: Segment) -> Bool {
+spec fn is_link<N: Key + Plain>(chain: [N], s: Link<N>) -> Bool {
   any i in 1..chain.size { chain[i - 1] == s.from and chain[i] == s.to }
 }
 
-spec fn is_in_chains(found: [List<Node>], s: Segment) -> Bool {
+spec fn is_in_chains<N: Key + Plain>(found: [List<N>], s: Link<N>) -> Bool {
   any chain in found { is_link(chain, s) }
 }
 
