@@ -103,65 +103,67 @@ pub fn trace<E>(
   proved require is_increasing(levels)
 
   spots = surface.mesh.spots
-  var waiting = lowest_last(spots, surface.mesh.triangles, levels), crossed = List<Triangle>()
-  var patches_waiting = lowest_last(backing.spots, backing.patches, levels)
-  var patches_crossed = List<Triangle>(), rim = copy backing.rim
+  var sweep = Sweep.new(spots, surface.mesh.triangles, levels)
+  var patch_sweep = Sweep.new(backing.spots, backing.patches, levels), rim = copy backing.rim
   for at, level in levels {
-    invariant every t in waiting { surface.mesh.triangles.has(t) }
-    invariant every t in crossed {
+    invariant sweep.spots == spots
+    invariant every t in sweep.waiting { surface.mesh.triangles.has(t) }
+    invariant every t in sweep.crossed {
       surface.mesh.triangles.has(t) and at > 0 and least(spots, t) < levels[at - 1]
     }
 
     invariant every t in surface.mesh.triangles {
       every later in at..levels.size {
-        if spans(spots, t, levels[later]) { waiting.has(t) or crossed.has(t) }
+        if spans(spots, t, levels[later]) { sweep.waiting.has(t) or sweep.crossed.has(t) }
       }
     }
 
-    advance(spots, edit waiting, edit crossed, level)
-    advance(backing.spots, edit patches_waiting, edit patches_crossed, level)
+    sweep.advance(level)
+    patch_sweep.advance(level)
     rim.retain(edge => top_of(backing.spots, edge) >= level)
-    reached = Backing { spots: backing.spots, patches: patches_crossed, rim }
-    handle(contour_at(surface, crossed, reached, level))
+    reached = Backing { spots: backing.spots, patches: patch_sweep.crossed, rim }
+    handle(contour_at(surface, sweep.crossed, reached, level))
   }
 }
 
-// Returns the triangles that some level crosses.
-fn lowest_last(spots: [Spot], triangles: [Triangle], levels: [Micrometres]) -> List<Triangle> {
+// Goes up through the levels, and holds the triangles that the latest one crosses.
+pub type Sweep { spots: [Spot], waiting: List<Triangle>, pub readonly crossed: List<Triangle> }
+  claim is_lowest_last(@spots, @waiting)
+
+// Only the triangles that some level crosses have to wait.
+pub fn Sweep.new(spots: [Spot], triangles: [Triangle], levels: [Micrometres]) -> Sweep {
   proved require is_increasing(levels)
-  claim is_lowest_last(spots, result)
-  claim every t in result { triangles.has(t) }
+  claim result.spots == spots and result.crossed.is_empty()
+  claim every t in result.waiting { triangles.has(t) }
   claim every t in triangles {
     every level in levels {
-      if spans(spots, t, level) { result.has(t) }
+      if spans(spots, t, level) { result.waiting.has(t) }
     }
   }
 
-  var spanning = triangles.filter(triangle => spans_a_level(spots, triangle, levels))
-  spanning.sort_by_int(triangle => -lowest(spots, triangle))
-  spanning
+  var waiting = triangles.filter(triangle => spans_a_level(spots, triangle, levels))
+  waiting.sort_by_int(triangle => -lowest(spots, triangle))
+  Sweep { spots, waiting, crossed: [] }
 }
 
 // Takes up the triangles that begin below the level, and drops those that end below it.
-fn advance(spots: [Spot], edit waiting: List<Triangle>, edit crossed: List<Triangle>, level: Int) {
-  proved require is_lowest_last(spots, waiting)
-  claim is_lowest_last(spots, waiting)
+pub fn Sweep.advance(edit self, level: Int) {
   claim every t: Triangle {
-    waiting.has(t) == ((old waiting).has(t) and least(spots, t) >= level)
+    @waiting.has(t) == ((old @waiting).has(t) and least(@spots, t) >= level)
   }
 
   claim every t: Triangle {
-    crossed.has(t)
-      == (((old crossed).has(t) or ((old waiting).has(t) and least(spots, t) < level))
-        and greatest(spots, t) >= level)
+    @crossed.has(t)
+      == (((old @crossed).has(t) or ((old @waiting).has(t) and least(@spots, t) < level))
+        and greatest(@spots, t) >= level)
   }
 
-  while waiting.last() is some(triangle) and lowest(spots, triangle) < level {
-    crossed.push(triangle)
-    _ = waiting.pop()
+  while @waiting.last() is some(triangle) and lowest(@spots, triangle) < level {
+    @crossed.push(triangle)
+    _ = @waiting.pop()
   }
 
-  crossed.retain(triangle => highest(spots, triangle) >= level)
+  @crossed.retain(triangle => highest(@spots, triangle) >= level)
 }
 
 // `reached` has just the patches that the level crosses.
