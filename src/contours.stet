@@ -3,19 +3,17 @@
 part proofs/contours
 
 import vectors { vec2 }
-import ./delaunay { Edge, Surface }
 import ./grid { Micrometres, Spot }
 import ./mesh { Mesh, Triangle }
-import ./patches { Patches }
 
 pub type Position = vectors.Vec2<F64>
 
 // The positions along a line. One that's closed ends where it began.
 pub type Line = List<Position>
 
-// The rock that stands further out is on each line's left. `outline` is the closed lines around
-// all of that rock, which cross a backing's patches, and follow its rim where they have to.
-pub data Contour { level: Micrometres, lines: List<Line>, outline: List<Line> }
+// The rock that stands further out is on each line's left. `segments` are what the lines were
+// joined from.
+pub data Contour { level: Micrometres, lines: List<Line>, segments: List<Segment> }
 
 // The lines' straight pieces are exactly the level's crossings of the mesh's triangles. A triangle
 // is flat, so the rock is at the level all along such a piece.
@@ -53,76 +51,27 @@ spec fn meets(below: Spot, above: Spot, level: Micrometres, at: Position) -> Boo
 // A mesh's corners are all in range, so the default is never used.
 spec fn spot_at(spots: [Spot], corner: Int) -> Spot { spots.get(corner) else Spot { x: 0, y: 0 } }
 
-// The ground that outlines are drawn on, which is the mesh and any patches over its holes.
-pub data Backing { spots: [Spot], patches: [Triangle], rim: [Edge] }
-
-pub fn Backing.new(surface: Surface, patches: Patches? = none) -> Backing {
-  match patches {
-    some(given) => Backing { spots: given.spots, patches: given.triangles, rim: given.rim }
-    none => Backing { spots: surface.mesh.spots, patches: [], rim: surface.rim }
-  }
-}
-
-// Returns patches if they'd shorten the outlines. Without them, each outline goes around every hole
-// that's above its level, which is still the shorter way for few levels, or a few large holes.
-pub fn useful_patches(surface: Surface, levels: [Micrometres]) -> Patches? {
-  if surface.left_out.is_empty() { return none }
-
-  // Making patches takes about as long as drawing a segment for each, and one for every eight
-  // spots. They may yet prove useless, so there has to be twice that to gain.
-  unpatched = Backing.new(surface).segment_count(levels)
-  if unpatched <= 2 * (surface.left_out.size + surface.mesh.spots.size / 8) { return none }
-
-  // Their own rim is drawn once more, under all the tints.
-  patches = Patches.over(surface)
-  patched = Backing.new(surface, patches).segment_count(levels) + patches.rim.size
-  if patched < unpatched { patches } else { none }
-}
-
-// How many segments the outlines have, besides those of the contours themselves.
-fn Backing.segment_count(self, levels: [Micrometres]) -> Int {
-  along_rim = @rim.sum(edge => count_up_to(levels, top_of(@spots, edge)))
-  along_rim + @patches.sum(patch => {
-    count_up_to(levels, highest(@spots, patch)) - count_up_to(levels, lowest(@spots, patch))
-  })
-}
-
-fn count_up_to(levels: [Micrometres], depth: Int) -> Int {
-  levels.partition_point(level => level <= depth)
-}
-
-fn top_of(spots: [Spot], edge: Edge) -> Int { max(spots[edge.from].depth, spots[edge.to].depth) }
-
 // Only one contour is in memory at a time.
-pub fn trace<E>(
-  surface: Surface,
-  backing: Backing,
-  levels: [Micrometres],
-  handle: fn(Contour) fails E,
-) {
+pub fn trace<E>(mesh: Mesh, levels: [Micrometres], handle: fn(Contour) fails E) {
   proved require is_increasing(levels)
 
-  spots = surface.mesh.spots
-  var sweep = Sweep.new(spots, surface.mesh.triangles, levels)
-  var patch_sweep = Sweep.new(backing.spots, backing.patches, levels), rim = copy backing.rim
+  spots = mesh.spots
+  var sweep = Sweep.new(spots, mesh.triangles, levels)
   for at, level in levels {
     invariant sweep.spots == spots
-    invariant every t in sweep.waiting { surface.mesh.triangles.has(t) }
+    invariant every t in sweep.waiting { mesh.triangles.has(t) }
     invariant every t in sweep.crossed {
-      surface.mesh.triangles.has(t) and at > 0 and least(spots, t) < levels[at - 1]
+      mesh.triangles.has(t) and at > 0 and least(spots, t) < levels[at - 1]
     }
 
-    invariant every t in surface.mesh.triangles {
+    invariant every t in mesh.triangles {
       every later in at..levels.size {
         if spans(spots, t, levels[later]) { sweep.waiting.has(t) or sweep.crossed.has(t) }
       }
     }
 
     sweep.advance(level)
-    patch_sweep.advance(level)
-    rim.retain(edge => top_of(backing.spots, edge) >= level)
-    reached = Backing { spots: backing.spots, patches: patch_sweep.crossed, rim }
-    handle(contour_at(surface, sweep.crossed, reached, level))
+    handle(contour_at(mesh, sweep.crossed, level))
   }
 }
 
@@ -166,43 +115,24 @@ pub fn Sweep.advance(edit self, level: Int) {
   @crossed.retain(triangle => highest(@spots, triangle) >= level)
 }
 
-// `reached` has just the patches that the level crosses.
-fn contour_at(
-  surface: Surface,
-  crossed: [Triangle],
-  reached: Backing,
-  level: Micrometres,
-) -> Contour {
+fn contour_at(mesh: Mesh, crossed: [Triangle], level: Micrometres) -> Contour {
   proved require every t: Triangle {
-    crossed.has(t) == (surface.mesh.triangles.has(t) and spans(surface.mesh.spots, t, level))
+    crossed.has(t) == (mesh.triangles.has(t) and spans(mesh.spots, t, level))
   }
 
-  claim result.level == level and result.is_true_to(surface.mesh)
+  claim result.level == level and result.is_true_to(mesh)
 
-  spots = surface.mesh.spots
-  segments = crossed.map(triangle => segment_across(spots, triangle, level))
-  across_patches = reached.patches.map(patch => segment_across(reached.spots, patch, level))
-  along_rim = reached.rim.filter_map(edge => part_above(reached.spots, edge, level))
-  Contour {
-    level,
-    lines: to_lines(spots, segments, level),
-    outline: to_lines(reached.spots, segments + across_patches + along_rim, level),
-  }
+  segments = crossed.map(triangle => segment_across(mesh.spots, triangle, level))
+  Contour { level, lines: to_lines(mesh.spots, segments, level), segments }
 }
 
-// The closed lines that a rim's edges make.
-pub fn rim_lines(spots: [Spot], rim: [Edge]) -> List<Line> {
-  links = rim.map(edge => Link { from: edge.from, to: edge.to })
-  chains(links).map(chain => chain.map(corner => on_plane(spots[corner])))
-}
-
-fn lowest(spots: [Spot], triangle: Triangle) -> Int {
+pub fn lowest(spots: [Spot], triangle: Triangle) -> Int {
   claim result == least(spots, triangle)
 
   min(spots[triangle.a].depth, min(spots[triangle.b].depth, spots[triangle.c].depth))
 }
 
-fn highest(spots: [Spot], triangle: Triangle) -> Int {
+pub fn highest(spots: [Spot], triangle: Triangle) -> Int {
   max(spots[triangle.a].depth, max(spots[triangle.b].depth, spots[triangle.c].depth))
 }
 
@@ -216,11 +146,11 @@ fn spans_a_level(spots: [Spot], triangle: Triangle, levels: [Micrometres]) -> Bo
 }
 
 // Segments are joined by the indexes of their ends, and never by comparing floats.
-type Node = corner(Int) | crossing(below: Int, above: Int)
-data Link<N> { from: N, to: N }
-type Segment = Link<Node>
+pub type Node = corner(Int) | crossing(below: Int, above: Int)
+pub data Link<N> { from: N, to: N }
+pub type Segment = Link<Node>
 
-fn segment_across(spots: [Spot], triangle: Triangle, level: Micrometres) -> Segment {
+pub fn segment_across(spots: [Spot], triangle: Triangle, level: Micrometres) -> Segment {
   claim every piece: Piece {
     runs_across(spots, triangle, level, piece) == joins(spots, result, level, piece)
   }
@@ -236,18 +166,8 @@ fn segment_across(spots: [Spot], triangle: Triangle, level: Micrometres) -> Segm
   panic("the triangle has corners on both sides of the level")
 }
 
-fn part_above(spots: [Spot], edge: Edge, level: Int) -> Segment? {
-  Edge { from, to } = edge
-  match (spots[from].depth >= level, spots[to].depth >= level) {
-    (true, true) => Segment { from: :corner(from), to: :corner(to) }
-    (true, false) => Segment { from: :corner(from), to: :crossing(to, from) }
-    (false, true) => Segment { from: :crossing(from, to), to: :corner(to) }
-    (false, false) => none
-  }
-}
-
 // A summit that only touches the level gives a line of no length, which is left out.
-fn to_lines(spots: [Spot], segments: [Segment], level: Micrometres) -> List<Line> {
+pub fn to_lines(spots: [Spot], segments: [Segment], level: Micrometres) -> List<Line> {
   claim every piece: Piece {
     has_piece(result, piece)
       == (piece.from != piece.to and any s in segments { joins(spots, s, level, piece) })
@@ -297,7 +217,7 @@ fn line_along(spots: [Spot], chain: [Node], level: Micrometres) -> Line {
 
 // Joins links end to end, using each once. Several may start at one node, where the rim touches
 // itself.
-fn chains<N: Key + Plain>(links: [Link<N>]) -> List<List<N>> {
+pub fn chains<N: Key + Plain>(links: [Link<N>]) -> List<List<N>> {
   claim every s: Link<N> { is_in_chains(result, s) == links.has(s) }
 
   var onward = Map<N, List<N>>()
@@ -395,4 +315,4 @@ spec fn is_in_reach(spot: Spot) -> Bool {
   spot.x.abs() <= reach and spot.y.abs() <= reach and spot.depth.abs() <= reach
 }
 
-fn on_plane(spot: Spot) -> Position { vec2(F64(spot.x), F64(spot.y)) }
+pub fn on_plane(spot: Spot) -> Position { vec2(F64(spot.x), F64(spot.y)) }

@@ -1,10 +1,23 @@
 import random
+import ./delaunay { Surface }
 import ./every_spot { triangulate_all }
 import ./levels
+import ./outlines { Outliner }
+import ./patches { Patches }
 
-fn traced(surface: Surface, levels: [Micrometres]) -> List<Contour> {
-  var found = List<Contour>()
-  trace(surface, Backing.new(surface), levels, contour => found.push(contour))
+data Outlined { level: Micrometres, lines: List<Line>, outline: List<Line> }
+
+fn traced(surface: Surface, levels: [Micrometres]) -> List<Outlined> {
+  traced_with(Outliner.new(surface.mesh.spots, surface.rim, [], levels), surface.mesh, levels)
+}
+
+fn traced_with(take outliner: Outliner, mesh: Mesh, levels: [Micrometres]) -> List<Outlined> {
+  var found = List<Outlined>()
+  trace(mesh, levels, contour => {
+    outline = outliner.outline(contour)
+    found.push(Outlined { level: contour.level, lines: contour.lines, outline })
+  })
+
   found
 }
 
@@ -117,9 +130,10 @@ test "patches change no contour, and its outline takes in just what's above it o
   spots =
     List.filled_by(70, _ => Spot { x: rng.below(12), y: rng.below(12), depth: rng.between(-4, 4) })
   surface = triangulate_all(spots, each(2, 3))
-  patched = Patches.over(surface)
-  trace(surface, Backing.new(surface, patched), levels.between(-4, 4, 1), contour => {
-    unpatched = traced(surface, levels.between(-4, 4, 1))[contour.level + 4]
+  (patched, depths) = (Patches.over(surface), levels.between(-4, 4, 1))
+  outliner = Outliner.new(patched.spots, patched.rim, patched.triangles, depths)
+  for contour in traced_with(outliner, surface.mesh, depths) {
+    unpatched = traced(surface, depths)[contour.level + 4]
     on_patches = patched.triangles.sum(t => {
       model([t.a, t.b, t.c].map(corner => patched.spots[corner]), contour.level).0
     })
@@ -127,5 +141,5 @@ test "patches change no contour, and its outline takes in just what's above it o
     expect contour.lines == unpatched.lines
     expect area_inside(contour.outline).is_near(area_inside(unpatched.outline) + on_patches, 1e-9)
     expect contour.outline.all(line => line.first() == line.last())
-  })
+  }
 }

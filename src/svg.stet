@@ -1,13 +1,15 @@
 // Draws the relief map.
 import markup
 import ./cleaning { Selection }
-import ./contours { Backing, Contour }
+import ./contours { Contour, Line }
 import ./delaunay { Surface }
 import ./grid { Micrometres }
 import ./labels { Label }
 import ./lettering { size_to_fit }
 import ./levels { Interval, depth_text, length_text }
 import ./orientation { Attitude, Face }
+import ./outlines { Outliner, rim_lines }
+import ./patches { useful_patches }
 import ./sheet { Sheet, margin, pixels, round_number_within }
 import ./tint
 
@@ -73,16 +75,16 @@ pub fn write<E>(
   proved require surface.mesh.has_depth_range(relief.low, relief.high)
 
   // Each of the levels is drawn once, in order, and nothing else is drawn as a contour.
-  claim before draw_contour(contour, _, _) {
+  claim before draw_contour(contour, _, _, _) {
     relief.levels.get(draw_contour.calls.size) == contour.level
   }
 
   claim if succeeds { draw_contour.calls.size == relief.levels.size }
 
   // Each contour runs where the rock is at its depth, all the way, and nowhere else.
-  claim before draw_contour(contour, _, _) { contour.is_true_to(surface.mesh) }
+  claim before draw_contour(contour, _, _, _) { contour.is_true_to(surface.mesh) }
 
-  rim = contours.rim_lines(surface.mesh.spots, surface.rim)
+  rim = rim_lines(surface.mesh.spots, surface.rim)
   sheet = Sheet.around(rim)
   (width, height) = (pixels(sheet.size.x), pixels(sheet.size.y))
   add("""
@@ -94,18 +96,19 @@ pub fn write<E>(
   add(line_of(strike_and_dip_symbol(face.attitude(), sheet)))
 
   rim_path = sheet.path(rim)
-  patches = contours.useful_patches(surface, relief.levels)
-  backing = Backing.new(surface, patches)
-  backing_path = if patches is none {
-    rim_path
-  } else {
-    sheet.path(contours.rim_lines(backing.spots, backing.rim))
+  patches = useful_patches(surface, relief.levels)
+  var (outliner, backing_path) = match patches {
+    none => (Outliner.new(surface.mesh.spots, surface.rim, [], relief.levels), rim_path)
+    some(over) => (
+      Outliner.new(over.spots, over.rim, over.triangles, relief.levels),
+      sheet.path(rim_lines(over.spots, over.rim)),
+    )
   }
 
   add(line_of("<path d='{backing_path}' fill='{relief.band_color(relief.low)}'/>"))
   var placed = List<Label>()
-  contours.trace(surface, backing, relief.levels, contour => {
-    add(line_of(draw_contour(contour, relief, sheet)))
+  contours.trace(surface.mesh, relief.levels, contour => {
+    add(line_of(draw_contour(contour, outliner.outline(contour), relief, sheet)))
     if relief.is_index(contour.level) {
       for line in contour.lines {
         on_page = line.map(position => sheet.place(position))
@@ -177,7 +180,7 @@ fn strike_and_dip_symbol(attitude: Attitude, sheet: Sheet) -> Html {
 }
 
 // Each level tints all the rock above it, and the next one paints over its own part of that.
-fn draw_contour(contour: Contour, relief: Relief, sheet: Sheet) -> Html {
+fn draw_contour(contour: Contour, outline: [Line], relief: Relief, sheet: Sheet) -> Html {
   // Many contours would blacken the map at the usual weight.
   weight = if relief.is_index(contour.level) {
     1.1
@@ -189,7 +192,7 @@ fn draw_contour(contour: Contour, relief: Relief, sheet: Sheet) -> Html {
 
   """
     <g class="level"><title>{depth_text(contour.level)} mm</title>
-    <path d="{sheet.path(contour.outline)}" fill="{relief.band_color(contour.level)}"/>
+    <path d="{sheet.path(outline)}" fill="{relief.band_color(contour.level)}"/>
     <path class="contour" d="{sheet.path(contour.lines)}" fill="none" stroke="{ink}" stroke-width="{pixels(weight)}"/>
     </g>
     """

@@ -64,7 +64,7 @@ test "rock has the tint of its depth, and holes are blank" (seed: u32, gap: Gap)
   surface = with_dust(scattered(seed), gap)
   relief = Relief.of(surface, each(700, 100))
   map = read_map(draw(surface, relief))
-  sheet = Sheet.around(contours.rim_lines(surface.mesh.spots, surface.rim))
+  sheet = Sheet.around(rim_lines(surface.mesh.spots, surface.rim))
 
   // Each triangle is looked at in its middle, whether or not the gap limit left it out.
   for triangle in triangulate_all(surface.mesh.spots).mesh.triangles {

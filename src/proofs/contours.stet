@@ -5,7 +5,7 @@
 // chains' links that have any length.
 part of contours
 
-spec fn is_increasing(levels: [Micrometres]) -> Bool {
+pub spec fn is_increasing(levels: [Micrometres]) -> Bool {
   every i in 0..levels.size {
     every j in i + 1..levels.size { levels[i] < levels[j] }
   }
