@@ -1,9 +1,9 @@
 import random
 import ./delaunay { Surface }
 import ./every_spot { triangulate_all }
+import ./holes { Patches }
 import ./levels
 import ./outlines { Outliner }
-import ./patches { Patches }
 
 data Outlined { level: Micrometres, lines: List<Line>, outline: List<Line> }
 

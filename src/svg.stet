@@ -4,12 +4,12 @@ import ./cleaning { Selection }
 import ./contours { Contour, Line }
 import ./delaunay { Surface }
 import ./grid { Micrometres }
+import ./holes
 import ./labels { Label }
 import ./lettering { size_to_fit }
 import ./levels { Interval, depth_text, length_text }
 import ./orientation { Attitude, Face }
-import ./outlines { Outliner, rim_lines }
-import ./patches { useful_patches }
+import ./outlines { rim_lines }
 import ./sheet { Sheet, margin, pixels, round_number_within }
 import ./tint
 
@@ -96,32 +96,19 @@ pub fn write<E>(
   add(line_of(strike_and_dip_symbol(face.attitude(), sheet)))
 
   rim_path = sheet.path(rim)
-  patches = useful_patches(surface, relief.levels)
-  var (outliner, backing_path) = match patches {
-    none => (Outliner.new(surface.mesh.spots, surface.rim, [], relief.levels), rim_path)
-    some(over) => (
-      Outliner.new(over.spots, over.rim, over.triangles, relief.levels),
-      sheet.path(rim_lines(over.spots, over.rim)),
-    )
-  }
-
-  add(line_of("<path d='{backing_path}' fill='{relief.band_color(relief.low)}'/>"))
   var placed = List<Label>()
-  contours.trace(surface.mesh, relief.levels, contour => {
-    add(line_of(draw_contour(contour, outliner.outline(contour), relief, sheet)))
-    if relief.is_index(contour.level) {
-      for line in contour.lines {
-        on_page = line.map(position => sheet.place(position))
-        labels.add_along(edit placed, on_page, contour.level, at => sheet.is_well_inside(at))
-      }
-    }
-  })
-
-  // This blanks the patches. The border and the rim run opposite ways, so it covers all but the
-  // rock. It hides the ends of the contours' ink too, but only where the rim's wider line would.
-  if patches is not none {
-    add(line_of("<path d='{sheet.border_path()}{rim_path}' fill='white'/>"))
-  }
+  holes.paint(
+    surface,
+    relief.levels,
+    sheet,
+    rim_path,
+    deepest_tint: relief.band_color(relief.low),
+    add: element => add(line_of(element)),
+    draw_level: (contour, outline) => {
+      if relief.is_index(contour.level) { place_labels(edit placed, contour, sheet) }
+      draw_contour(contour, outline, relief, sheet)
+    },
+  )
 
   add(line_of("<path id='rim' d='{rim_path}' fill='none' stroke='{ink}' stroke-width='1.2'/>"))
   add(line_of(draw_labels(placed)))
@@ -196,6 +183,13 @@ fn draw_contour(contour: Contour, outline: [Line], relief: Relief, sheet: Sheet)
     <path class="contour" d="{sheet.path(contour.lines)}" fill="none" stroke="{ink}" stroke-width="{pixels(weight)}"/>
     </g>
     """
+}
+
+fn place_labels(edit placed: List<Label>, contour: Contour, sheet: Sheet) {
+  for line in contour.lines {
+    on_page = line.map(position => sheet.place(position))
+    labels.add_along(edit placed, on_page, contour.level, at => sheet.is_well_inside(at))
+  }
 }
 
 fn draw_labels(placed: [Label]) -> Html {

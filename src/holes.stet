@@ -1,18 +1,67 @@
-// Patches a mesh's holes with the triangles that the gap limit left out. They aren't rock, but a
-// tint can run across them, and then it needn't go around each hole.
-import ./contours { highest, lowest }
+// How the map is painted so that its holes are blank. All the rock gets the deepest tint, and then
+// each level tints what's above it. There are two ways to keep those tints off a hole.
+//
+// - Each tint goes around the hole, so the hole's rim is drawn again for every level below it.
+// - The hole is patched with the triangles that the gap limit left out. They aren't rock, but the
+//   tints can run across them, and all the patches are painted white at the end.
+//
+// Contour lines come from the mesh alone, so they never cross a hole in either way.
+import markup
+import ./contours { Contour, Line, highest, lowest }
 import ./delaunay { Edge, Surface }
 import ./grid { Micrometres, Spot }
 import ./mesh { Triangle }
-import ./outlines { top_of }
+import ./outlines { Outliner, rim_lines, top_of }
+import ./sheet { Sheet }
+
+// `rim_path` is the mesh's own rim on the sheet. `draw_level` gets each level's contour, and the
+// outline to fill with its tint.
+pub fn paint<E>(
+  surface: Surface,
+  levels: [Micrometres],
+  sheet: Sheet,
+  rim_path: Str,
+  deepest_tint: Str,
+  add: fn(Html) fails E,
+  draw_level: fn(Contour, [Line]) -> Html,
+) {
+  proved require contours.is_increasing(levels)
+
+  match useful_patches(surface, levels) {
+    none => {
+      add(filled(rim_path, deepest_tint))
+      var outliner = Outliner.new(surface.mesh.spots, surface.rim, [], levels)
+      contours.trace(
+        surface.mesh,
+        levels,
+        contour => add(draw_level(contour, outliner.outline(contour))),
+      )
+    }
+    some(patches) => {
+      add(filled(sheet.path(rim_lines(patches.spots, patches.rim)), deepest_tint))
+      var outliner = Outliner.new(patches.spots, patches.rim, patches.triangles, levels)
+      contours.trace(
+        surface.mesh,
+        levels,
+        contour => add(draw_level(contour, outliner.outline(contour))),
+      )
+
+      // The border and the rim run opposite ways, so this covers all but the rock. It hides the
+      // ends of the contours' ink too, but only where the rim's wider line would.
+      add(filled("{sheet.border_path()}{rim_path}", "white"))
+    }
+  }
+}
+
+fn filled(path: Str, color: Str) -> Html { "<path d='{path}' fill='{color}'/>" }
 
 // The triangles are within the mesh's extent, and `rim` goes around them and the mesh together.
 // The spots are the mesh's, but those that only patches use may have other depths.
 pub data Patches { spots: List<Spot>, triangles: List<Triangle>, rim: List<Edge> }
 
-// Returns patches if they'd shorten the outlines. Without them, each outline goes around every hole
-// that's above its level, which is still the shorter way for few levels, or a few large holes.
-pub fn useful_patches(surface: Surface, levels: [Micrometres]) -> Patches? {
+// Returns patches if they'd shorten the outlines. Going around is still the shorter way for few
+// levels, or a few large holes.
+fn useful_patches(surface: Surface, levels: [Micrometres]) -> Patches? {
   if surface.left_out.is_empty() { return none }
 
   // Making patches takes about as long as drawing a segment for each, and one for every eight
