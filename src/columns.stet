@@ -11,8 +11,12 @@ pub type Separator = semicolon | comma | tab | space
 // further ones, such as intensity and color, are ignored.
 pub data Row { line: [u8], separator: Separator, fields: List<[u8]> }
 
-pub fn Row.new(line: [u8]) -> Row {
-  separator = separator_of_numbers(line.trim())
+// Returns none for a blank line or a comment.
+pub fn split_row(line: [u8]) -> Row? {
+  content = line.trim()
+  if content.is_empty() or content.starts_with("#") or content.starts_with("//") { return none }
+
+  separator = separator_of_numbers(content)
   Row { line, separator, fields: first_fields(line, separator) }
 }
 
@@ -29,7 +33,8 @@ fn separator_of_numbers(content: [u8]) -> Separator {
   }
 }
 
-pub fn first_fields(line: [u8], separator: Separator) -> List<[u8]> {
+// It's inline for speed, since it runs for every line.
+pub inline fn first_fields(line: [u8], separator: Separator) -> List<[u8]> {
   match separator {
     :semicolon => first_three(line.split(';'))
     :comma => first_three(line.split(','))
@@ -73,5 +78,5 @@ test "the rules for numbers and for names differ on spaces, and on mixed separat
     ("Point ID,X\tY", Separator.tab, NameSeparator.comma_or_semicolon),
     ("X,Y;Z", Separator.comma, NameSeparator.comma_or_semicolon),
   )
-  expect Row.new(line).separator == for_numbers and separator_of_names(line) == for_names
+  expect split_row(line)?.separator == for_numbers and separator_of_names(line) == for_names
 }

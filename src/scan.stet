@@ -1,6 +1,6 @@
 // Reads a point file, which has east, north and up on each line.
 import vectors
-import ./columns { Row }
+import ./columns { Row, split_row }
 import ./coordinates { Point, Unit }
 import ./empty_cells
 import ./header
@@ -62,16 +62,16 @@ pub fn Reader.add_line(edit self, line: [u8]) {
   if @broken is some(bad) { fail bad }
 
   @lines_read += 1
-  if is_blank_or_comment(line) { return }
-
-  @add_row(Row.new(line)) catch problem {
+  row = split_row(line) else return
+  @add_row(row) catch problem {
     bad = BadLine { number: @lines_read, problem }
     if not @scan.is_short() { fail bad }
     @broken = bad
   }
 }
 
-fn Reader.add_row(edit self, row: Row) {
+// It's inline for speed, since it runs for every line.
+inline fn Reader.add_row(edit self, row: Row) {
   @watch.see_row(row)
   if @scan.points.is_empty() and not @has_header and header.is_header(row) {
     @scan.count = header.judge(row, @scan.unit) catch e { fail Problem.wrong_header(e) }
@@ -91,11 +91,6 @@ pub fn Reader.finish(take self) -> Scan {
   }
 
   take @scan
-}
-
-fn is_blank_or_comment(line: [u8]) -> Bool {
-  content = line.trim()
-  content.is_empty() or content.starts_with("#") or content.starts_with("//")
 }
 
 fn read_point(row: Row, unit: Unit) -> Point {
