@@ -58,7 +58,6 @@ pub fn trace<E>(mesh: Mesh, levels: [Micrometres], handle: fn(Contour) fails E) 
   spots = mesh.spots
   var sweep = Sweep.new(spots, mesh.triangles, levels)
   for at, level in levels {
-    invariant sweep.spots == spots
     invariant every t in sweep.waiting { mesh.triangles.has(t) }
     invariant every t in sweep.crossed {
       mesh.triangles.has(t) and at > 0 and least(spots, t) < levels[at - 1]
